@@ -1,0 +1,35 @@
+// fieldgroups [FILE]
+//
+// Reads the description of a record from the file, or from standard input if there's none.
+import cli
+import io
+import system
+import ./parse
+
+// Orders a record's fields so that each group of them is one unbroken range of bytes.
+//
+// FILE, or standard input, has a line `field NAME SIZE ALIGNMENT` for each field, and a line
+// `group NAME FIELD...` for each group, with the most important group first.
+data Options { file: cli.FileOrDash? }
+
+Options is cli.Cli { file as "FILE" }
+
+// Prints the message on standard error, with any control characters escaped, and returns the code.
+fn report_error(exit_code: u8, message: Str) -> u8 {
+  io.report(exit_code, "fieldgroups: {system.unquoted_line(message)}")
+}
+
+fn main() -> u8 {
+  options = cli.read<Options>("fieldgroups") catch e { return cli.report(e) }
+  input = io.reader_or_stdin(options.file?.path()).read_all() catch e {
+    return report_error(2, "{e}")
+  }
+
+  record = parse.parse(input) catch e { return report_error(1, e.message()) }
+  output = "{record.fields.size.with_noun("field")}, {record.groups.size.with_noun("group")}\n"
+  io.with_stdout(add => add(output)) catch e {
+    return report_error(3, "the output is incomplete: {e}")
+  }
+
+  0
+}

@@ -1,0 +1,36 @@
+// These tests run the real main on a simulated machine.
+import server/scenarios { CommandResult, run_command, start_command }
+
+const pair = "field a 1 1\nfield b 4 4\ngroup both a b\n"
+
+fn with_tool(scene: fn()) {
+  scenarios.run(main, autostart: false, files: [("pair", pair)], scene)
+}
+
+test "reads a file or standard input" with scenarios {
+  with_tool(() => {
+    expected = CommandResult { stdout: "2 fields, 1 group\n" }
+    expect run_command("pair") == expected
+    expect run_command("", input: pair) == expected
+    expect run_command("-", input: pair) == expected
+  })
+}
+
+test "a mistake in the record exits with 1, and one in the command with 2" with scenarios {
+  with_tool(() => {
+    expect run_command("", input: "field a 1 1\ngroup g b")
+      == CommandResult { exit_code: 1, stderr: "fieldgroups: line 2: there's no field named 'b'\n" }
+    expect run_command("x")
+      == CommandResult { exit_code: 2, stderr: "fieldgroups: \"x\": no such file or folder\n" }
+    expect run_command("pair pair").exit_code == 2
+    expect run_command("--help").stdout.contains("field NAME SIZE ALIGNMENT")
+  })
+}
+
+test "a reader that goes away ends the tool with 141" with scenarios {
+  with_tool(() => {
+    process = start_command("pair")
+    process.close_output()
+    expect process.wait_for_exit(1m) == 141
+  })
+}

@@ -1,0 +1,127 @@
+// Reads the description of a record. Each line is blank or has one declaration:
+//
+//   field NAME SIZE ALIGNMENT
+//   group NAME FIELD...
+//
+// A # starts a comment. Groups are listed from the most important to the least.
+import ./record { Alignment, Field, FieldId, FieldSize, Group, Record, max_bytes }
+
+pub type Mistake =
+  | not_utf8
+  | unknown_keyword(Text)
+  | malformed_field
+  | empty_group
+  | unprintable_name
+  | bad_size(Text)
+  | bad_alignment(Text)
+  | repeated_field(Text)
+  | repeated_group(Text)
+  | unknown_field(Text)
+  | repeated_member(Text)
+  | too_large
+
+pub type Invalid = no_fields | on_line(number: Int, mistake: Mistake)
+
+pub fn Invalid.message(self) -> Text {
+  match self {
+    :no_fields => "the record has no fields"
+    :on_line(number, mistake) => "line {number}: {mistake.message()}"
+  }
+}
+
+fn Mistake.message(self) -> Text {
+  match self {
+    :not_utf8 => "the line isn't UTF-8"
+    :unknown_keyword(word) => "expected 'field' or 'group', but found '{word}'"
+    :malformed_field => "expected 'field NAME SIZE ALIGNMENT'"
+    :empty_group => "expected 'group NAME FIELD...', with at least one field"
+    :unprintable_name => "a name can't contain a control character"
+    :bad_size(word) => "a size is a number of bytes from 1 to 2^56, not '{word}'"
+    :bad_alignment(word) => "an alignment is a power of two from 1 to 2^56, not '{word}'"
+    :repeated_field(name) => "there's already a field named '{name}'"
+    :repeated_group(name) => "there's already a group named '{name}'"
+    :unknown_field(name) => "there's no field named '{name}'"
+    :repeated_member(name) => "the group lists '{name}' twice"
+    :too_large => "with padding, the record could exceed 2^56 bytes"
+  }
+}
+
+// The declarations that have been read so far.
+type Reader {
+  record: Record = Record { fields: [], groups: [] },
+  field_ids: Map<Text, FieldId> = Map(),
+  group_names: Set<Text> = Set(),
+
+  // No order of the fields so far ends later than this.
+  worst_end: Size = 0,
+  largest_align: Alignment = 1,
+}
+
+pub fn parse(input: [u8]) -> Record {
+  var reader = Reader {}, group_lines = List<(Int, Str)>(), number = 0
+  for bytes in (input.strip_prefix("\u{feff}") else input).split('\n') {
+    number += 1
+    line = bytes.cut('#').0.utf8() else fail Invalid.on_line(number, :not_utf8)
+    match line.words().first() else continue {
+      "field" => reader.add_field(line) catch e { fail Invalid.on_line(number, e) }
+      "group" => group_lines.push((number, line))
+      word => fail Invalid.on_line(number, :unknown_keyword(word))
+    }
+  }
+
+  // Groups are read last, so that one can name a field that's declared below it.
+  for (line_number, line) in group_lines {
+    reader.add_group(line) catch e { fail Invalid.on_line(line_number, e) }
+  }
+
+  if reader.record.fields.is_empty() { fail Invalid.no_fields }
+  take reader.record
+}
+
+fn Reader.add_field(edit self, line: Str) {
+  [_, name, size_word, align_word] = line.words().list() else fail Mistake.malformed_field
+  check_name(name)
+  if @field_ids.has(name) { fail Mistake.repeated_field(name) }
+  size = parse_size(size_word) else fail Mistake.bad_size(size_word)
+  align = parse_alignment(align_word) else fail Mistake.bad_alignment(align_word)
+
+  worst_end = @worst_end + (align - 1) + size
+  @largest_align = max(@largest_align, align)
+  if worst_end.round_up(@largest_align) > max_bytes { fail Mistake.too_large }
+  @worst_end = worst_end
+
+  @field_ids[name] = FieldId(@record.fields.size)
+  @record.fields.push(Field { name, size, align })
+}
+
+fn Reader.add_group(edit self, line: Str) {
+  words = line.words().list()
+  [_, name, _, ..] = words else fail Mistake.empty_group
+  check_name(name)
+  if @group_names.has(name) { fail Mistake.repeated_group(name) }
+
+  var members = List<FieldId>()
+  for word in words[2..] {
+    members.push(@field_ids.get(word) else fail Mistake.unknown_field(word))
+  }
+
+  members.sort()
+  for i in 1..members.size {
+    if members[i - 1] == members[i] {
+      fail Mistake.repeated_member(@record.fields[members[i]].name)
+    }
+  }
+
+  _ = @group_names.add(name)
+  @record.groups.push(Group { name, members })
+}
+
+// Names are printed as they are, so they mustn't be able to control a terminal.
+fn check_name(name: Str) {
+  for char in name.chars {
+    if char.is_unsafe_to_print() { fail Mistake.unprintable_name }
+  }
+}
+
+fn parse_size(word: Str) -> FieldSize? { FieldSize.of(try word.parse_digits(10)) }
+fn parse_alignment(word: Str) -> Alignment? { Alignment.of(try word.parse_digits(10)) }

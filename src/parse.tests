@@ -1,0 +1,47 @@
+test "reads fields, groups, comments and blank lines" {
+  input =
+    "\u{feff}# Header\r\ngroup late b a # both\r\n\r\n\tfield a 4 4\r\nfield  b 3 64#c\ngroup a a"
+  expect parse(input) == Record {
+    fields: [Field { name: "a", size: 4, align: 4 }, Field { name: "b", size: 3, align: 64 }],
+    groups: [Group { name: "late", members: [0, 1] }, Group { name: "a", members: [0] }],
+  }
+}
+
+// Returns what the user is told about a line that follows one good field.
+fn complaint(line: [u8]) -> Text {
+  _ = parse(concat(["field a 1 1\n", line])) catch e { return e.message() }
+  "accepted"
+}
+
+test complaint {
+  "feild b 1 1"          => "line 2: expected 'field' or 'group', but found 'feild'"
+  "field b 1"            => "line 2: expected 'field NAME SIZE ALIGNMENT'"
+  "field b 1 1 1"        => "line 2: expected 'field NAME SIZE ALIGNMENT'"
+  "field a 1 1"          => "line 2: there's already a field named 'a'"
+  "field b 0 1"          => "line 2: a size is a number of bytes from 1 to 2^56, not '0'"
+  "field b -1 1"         => "line 2: a size is a number of bytes from 1 to 2^56, not '-1'"
+  "field b 1 0"          => "line 2: an alignment is a power of two from 1 to 2^56, not '0'"
+  "field b 1 12"         => "line 2: an alignment is a power of two from 1 to 2^56, not '12'"
+  "field b\u{1b} 1 1"    => "line 2: a name can't contain a control character"
+  "group g\u{1b} a"      => "line 2: a name can't contain a control character"
+  "group g"              => "line 2: expected 'group NAME FIELD...', with at least one field"
+  "group g a b"          => "line 2: there's no field named 'b'"
+  "group g a a"          => "line 2: the group lists 'a' twice"
+  "group g a\ngroup g a" => "line 3: there's already a group named 'g'"
+  "field größe 1 1"      => "accepted"
+}
+
+test "only a comment may hold bytes that aren't UTF-8" {
+  expect complaint([0xff]) == "line 2: the line isn't UTF-8"
+  expect complaint(['#', 0xff]) == "accepted"
+}
+
+test "a record needs a field" { expect parse("# nothing\n") fails :no_fields }
+
+test "a record is refused if some order of it would be too large" {
+  too_large = "line 2: with padding, the record could exceed 2^56 bytes"
+  expect complaint("field b {max_bytes - 1} 1") == "accepted"
+  expect complaint("field b {max_bytes} 1") == too_large
+  expect complaint("field b 1 {max_bytes}") == too_large
+  expect parse("field a 1 99999999999999999999") fails :on_line(1, :bad_alignment(_))
+}

@@ -1,0 +1,33 @@
+#!/bin/sh
+# Tests the output and exit codes of the built program, $PROGRAM. It runs in an empty folder.
+set -eu
+
+# Runs a command, saves what it prints in the files out and err, and checks its exit code.
+expect_exit() {
+  expected_code=$1
+  shift
+  code=0
+  "$@" > out 2> err || code=$?
+  if [ "$code" != "$expected_code" ]; then
+    echo "$*: expected exit code $expected_code, but got $code: $(cat err)"
+    exit 1
+  fi
+}
+
+expect_text() {
+  grep -qF -- "$2" "$1" || { echo "expected '$2' in $1, but got: $(cat "$1")"; exit 1; }
+}
+
+printf 'field a 1 1\nfield b 4 4\ngroup both a b\n' > in
+expect_exit 0 "$PROGRAM" in
+expect_text out '2 fields, 1 group'
+
+echo 'field a 1 3' > bad
+expect_exit 1 "$PROGRAM" bad
+expect_text err 'line 1: an alignment is a power of two'
+
+expect_exit 2 "$PROGRAM" missing
+expect_text err 'no such file or folder'
+
+expect_exit 0 "$PROGRAM" --help
+expect_text out usage
