@@ -4,7 +4,10 @@
 import cli
 import io
 import system
+import ./layout { Layout }
 import ./parse
+import ./record { FieldId }
+import ./report
 
 // Orders a record's fields so that each group of them is one unbroken range of bytes.
 //
@@ -26,7 +29,8 @@ fn main() -> u8 {
   }
 
   record = parse.parse(input) catch e { return report_error(1, e.message()) }
-  output = "{record.fields.size.with_noun("field")}, {record.groups.size.with_noun("group")}\n"
+  layout = Layout(record.fields, List.filled_by(record.fields.size, id => FieldId(id)))
+  output = report.render(record, layout)
   io.with_stdout(add => add(output)) catch e {
     return report_error(3, "the output is incomplete: {e}")
   }

@@ -9,7 +9,18 @@ fn with_tool(scene: fn()) {
 
 test "reads a file or standard input" with scenarios {
   with_tool(() => {
-    expected = CommandResult { stdout: "2 fields, 1 group\n" }
+    stdout = """
+      size 8, alignment 4, padding 3
+
+      offset    size   align  field
+           0       1       1  a
+           1       3          (padding)
+           4       4       4  b
+
+      group both: whole, bytes 0..8, including 3 of padding
+
+      """
+    expected = CommandResult { stdout }
     expect run_command("pair") == expected
     expect run_command("", input: pair) == expected
     expect run_command("-", input: pair) == expected

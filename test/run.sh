@@ -20,7 +20,7 @@ expect_text() {
 
 printf 'field a 1 1\nfield b 4 4\ngroup both a b\n' > in
 expect_exit 0 "$PROGRAM" in
-expect_text out '2 fields, 1 group'
+expect_text out 'group both: whole'
 
 echo 'field a 1 3' > bad
 expect_exit 1 "$PROGRAM" bad

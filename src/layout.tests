@@ -1,0 +1,25 @@
+import ./record { FieldSize }
+
+fn sample_fields() -> List<Field> {
+  [(1, 1), (8, 8), (2, 2), (3, 4)].map(((size, align)) => Field {
+    name: "f",
+    size: FieldSize(size),
+    align: Alignment(align),
+  })
+}
+
+fn pairs(ranges: [ByteRange]) -> List<(Int, Int)> { ranges.map(range => (range.start, range.end)) }
+
+test "each field goes at the first aligned offset, and the size is rounded up" {
+  layout = Layout(sample_fields(), [2, 0, 3, 1])
+  expect pairs(layout.bytes) == [(2, 3), (8, 16), (0, 2), (4, 7)]
+  expect layout.size == 16 and layout.align == 8
+  expect Layout(sample_fields(), [0, 1, 2, 3]).size == 24
+}
+
+test "a range spans the padding between its fields, but none around them" {
+  layout = Layout(sample_fields(), [0, 1, 2, 3])
+  expect pairs(layout.ranges([0])) == [(0, 1)]
+  expect pairs(layout.ranges([0, 1])) == [(0, 16)]
+  expect pairs(layout.ranges([0, 2, 3])) == [(0, 1), (16, 23)]
+}

@@ -1,0 +1,54 @@
+// Writes a layout for people to read.
+import ./layout { ByteRange, Layout }
+import ./record { Group, Record }
+
+pub fn render(record: Record, layout: Layout) -> Text {
+  var out = ""
+  padding = layout.size - record.fields.sum(field => field.size)
+  out.add("size {layout.size}, alignment {layout.align}, padding {padding}\n\n")
+  add_fields(edit out, record, layout)
+  if not record.groups.is_empty() { out.add("\n") }
+  for group in record.groups {
+    add_group(edit out, record, group, layout.ranges(group.members))
+  }
+
+  out
+}
+
+// Adds a table with a row for each field, and for each gap.
+fn add_fields(edit out: Text, record: Record, layout: Layout) {
+  width = max("offset".size, "{layout.size}".size)
+  add_row(edit out, width, ["offset", "size", "align"], "field")
+
+  var end = 0
+  for id in layout.order {
+    field = record.fields[id]
+    bytes = layout.bytes[id]
+    add_gap(edit out, width, end, bytes.start)
+    add_row(edit out, width, ["{bytes.start}", "{field.size}", "{field.align}"], field.name)
+    end = bytes.end
+  }
+
+  add_gap(edit out, width, end, layout.size)
+}
+
+fn add_gap(edit out: Text, width: Int, start: Int, end: Int) {
+  if start < end {
+    add_row(edit out, width, ["{start}", "{end - start}", ""], "(padding)")
+  }
+}
+
+fn add_row(edit out: Text, width: Int, cells: [Str], name: Str) {
+  for cell in cells { out.add("{cell.pad_start(width)}  ") }
+  out.add("{name}\n")
+}
+
+fn add_group(edit out: Text, record: Record, group: Group, ranges: [ByteRange]) {
+  out.add("group {group.name}: {if ranges.size == 1 { "whole" } else { "split" }}, bytes")
+  for range in ranges { out.add(" {range.start}..{range.end}") }
+
+  field_bytes = group.members.sum(id => record.fields[id].size)
+  padding = ranges.sum(range => range.end - range.start) - field_bytes
+  if padding > 0 { out.add(", including {padding} of padding") }
+  out.add("\n")
+}
