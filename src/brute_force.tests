@@ -36,3 +36,64 @@ pub fn random_sets(edit rng: random.Rng, count: Int, set_count: Int) -> List<Lis
     set.sorted()
   })
 }
+
+// Returns which sets are kept, when each is kept unless the kept ones before it rule it out, and
+// every order that keeps those together.
+pub fn keep_by_rank(count: Int, sets: [List<u32>]) -> (List<Bool>, List<List<u32>>) {
+  var is_kept = List<Bool>(), orders = all_orders(count)
+  for set in sets {
+    narrowed = orders.filter(order => is_together(order, set))
+    is_kept.push(not narrowed.is_empty())
+    if not narrowed.is_empty() { orders = narrowed }
+  }
+
+  (is_kept, orders)
+}
+
+// Whether some order keeps every set together, for more items than can be tried in every order.
+//
+// If a set has b and c but not a, then a is before b just when it's before c. By McConnell's
+// theorem, an order exists unless such steps link "a is before b" to "b is before a".
+pub fn has_order(count: Int, sets: [List<u32>]) -> Bool {
+  var links = List.filled_by(count * count, pair => pair)
+  for set in sets {
+    for a in 0..count {
+      if set.has(u32(a)) { continue }
+      for b in set {
+        link(edit links, a * count + b, a * count + set[0])
+        link(edit links, Int(b) * count + a, Int(set[0]) * count + a)
+      }
+    }
+  }
+
+  for a in 0..count {
+    for b in 0..a {
+      if last_link(edit links, a * count + b) == last_link(edit links, b * count + a) {
+        return false
+      }
+    }
+  }
+
+  true
+}
+
+fn link(edit links: List<Int>, one: Int, other: Int) {
+  (from, to) = (last_link(edit links, one), last_link(edit links, other))
+  links[from] = to
+}
+
+fn last_link(edit links: List<Int>, start: Int) -> Int {
+  var at = start
+  while links[at] != at {
+    links[at] = links[links[at]]
+    at = links[at]
+  }
+
+  at
+}
+
+test "the two ways to tell whether an order exists agree" (seed: u64) {
+  var rng = random.new(seed)
+  sets = random_sets(edit rng, 6, 1 + rng.below(8))
+  expect has_order(6, sets) == keep_by_rank(6, sets).0.all(is_kept => is_kept)
+}

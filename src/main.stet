@@ -4,9 +4,8 @@
 import cli
 import io
 import system
-import ./layout { Layout }
 import ./parse
-import ./record { FieldId }
+import ./plan
 import ./report
 
 // Orders a record's fields so that each group of them is one unbroken range of bytes.
@@ -29,8 +28,7 @@ fn main() -> u8 {
   }
 
   record = parse.parse(input) catch e { return report_error(1, e.message()) }
-  layout = Layout(record.fields, List.filled_by(record.fields.size, id => FieldId(id)))
-  output = report.render(record, layout)
+  output = report.render(record, plan.plan(record))
   io.with_stdout(add => add(output)) catch e {
     return report_error(3, "the output is incomplete: {e}")
   }

@@ -1,0 +1,22 @@
+// Generated records for the tests.
+import random
+import ./brute_force { random_sets }
+import ./record { Alignment, Field, FieldSize, Group, Record }
+
+// Half the fields are scalars or arrays of them. The rest have any size, as over-aligned fields do.
+pub fn random_fields(edit rng: random.Rng, count: Int, largest_align: Int) -> List<Field> {
+  List.filled_by(count, id => {
+    align = 1 << rng.below(largest_align.bit_width())
+    size = if rng.chance(0.5) { align * (1 + rng.below(3)) } else { 1 + rng.below(20) }
+    Field { name: "f{id}", size: FieldSize(size), align: Alignment(align) }
+  })
+}
+
+pub fn random_record(edit rng: random.Rng, field_count: Int, group_count: Int) -> Record {
+  sets = random_sets(edit rng, field_count, group_count)
+  largest_align = 1 << rng.below(7)
+  Record {
+    fields: random_fields(edit rng, field_count, largest_align),
+    groups: List.filled_by(group_count, rank => Group { name: "g{rank}", members: sets[rank] }),
+  }
+}
