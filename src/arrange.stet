@@ -1,14 +1,95 @@
-// Chooses one of the orderings that a tree permits.
-import ./record { FieldId }
-import ./tree { Tree }
+// Chooses an ordering with little padding from those that a tree permits.
+//
+// The best way to arrange a subtree depends on where it starts, but only modulo its alignment. So,
+// from the leaves up, each node gets a few arrangements that between them suit every start. Then,
+// from the root down, each node uses the one that suits the offset that it has reached.
+import ./packing { Packer, Part }
+import ./record { Alignment, Field, FieldId }
+import ./shape { Shape, empty_shape }
+import ./tree { NodeId, Tree }
 
-pub fn arrange(tree: Tree) -> List<FieldId> {
-  var order = List<FieldId>(), stack = [tree.root].list()
+// A node is arranged for at most this many starts, which covers alignments up to a cache line.
+const max_starts = 64
+
+// Both lists are indexed by node.
+type Arranger {
+  parts: List<Part>,
+
+  // The order of the node's children in each of its part's shapes.
+  child_orders: List<List<List<NodeId>>>,
+}
+
+pub fn arrange(tree: Tree, fields: [Field]) -> List<FieldId> {
+  var arranger = Arranger {
+    parts: List.filled_by(tree.node_count(), node => {
+      Part([if node < fields.size { Shape.of(fields[node]) } else { empty_shape }])
+    }),
+    child_orders: List.filled(tree.node_count(), []),
+  }
+
+  for node in reverse inner_nodes(tree) { arranger.arrange_node(tree, node) }
+  arranger.field_order(tree)
+}
+
+// Returns the nodes that have children, each before its children.
+fn inner_nodes(tree: Tree) -> List<NodeId> {
+  var nodes = List<NodeId>(), stack: List<NodeId> = [tree.root]
   while stack.pop() is some(node) {
+    if tree.kind(node) is :leaf { continue }
+    nodes.push(node)
+    stack.append(tree.children(node))
+  }
+
+  nodes
+}
+
+fn Arranger.arrange_node(edit self, tree: Tree, node: NodeId) {
+  children = tree.children(node)
+  var align: Alignment = 1
+  for child in children { align = max(align, @parts[child].align()) }
+
+  packer = if tree.kind(node) is :free { some(Packer(@parts, children)) } else { none }
+  last_start = if node == tree.root { 0 } else { align - 1 }
+  var shapes = List<Shape>(), start = 0
+  while start <= last_start {
+    order = if packer is some(free) { free.pack(start) } else { @better_direction(children, start) }
+    shape = @shape_of(order, start)
+    shapes.push(shape)
+    @child_orders[node].push(order)
+
+    // No later start can end sooner, so this arrangement does for as long as its end stays put.
+    start = max(shape.latest_start(start) + 1, start + align / max_starts)
+  }
+
+  @parts[node] = Part(shapes)
+}
+
+fn Arranger.better_direction(self, chain: [NodeId], start: Size) -> List<NodeId> {
+  reversed = chain.reversed()
+  is_reverse_better = @shape_of(reversed, start).end(start) < @shape_of(chain, start).end(start)
+  if is_reverse_better { reversed } else { chain.list() }
+}
+
+// Returns the shape of these nodes in a row, when each is arranged to suit where it falls.
+fn Arranger.shape_of(self, nodes: [NodeId], start: Size) -> Shape {
+  var shape = empty_shape
+  for node in nodes {
+    part = @parts[node]
+    shape = shape.then(part.shapes[part.best_shape(shape.end(start))])
+  }
+
+  shape
+}
+
+fn Arranger.field_order(self, tree: Tree) -> List<FieldId> {
+  var order = List<FieldId>(), stack: List<NodeId> = [tree.root], offset = 0
+  while stack.pop() is some(node) {
+    part = @parts[node]
     if tree.kind(node) is :leaf {
       order.push(node)
+      offset = part.end(offset)
     } else {
-      stack.extend(tree.children(node).reversed())
+      for child in reverse @child_orders[node][part.best_shape(offset)] { stack.push(child) }
     }
   }
 

@@ -1,5 +1,6 @@
 // Slow, obvious answers for the tests to compare with. They use none of the program's code.
 import random
+import ./record { Field }
 
 // Returns every ordering of the numbers from 0 up to `count`.
 pub fn all_orders(count: Int) -> List<List<u32>> {
@@ -14,6 +15,13 @@ pub fn all_orders(count: Int) -> List<List<u32>> {
 pub fn is_together(order: [u32], members: [u32]) -> Bool {
   first = order.find_where(item => members.has(item)) else return true
   order[first..first + members.size].all(item => members.has(item))
+}
+
+// Returns where the last field ends, if they're placed in this order.
+pub fn end_of(fields: [Field], order: [u32]) -> Int {
+  var end = 0
+  for id in order { end = end.round_up(fields[id].align) + fields[id].size }
+  end
 }
 
 // Returns sets of the numbers below `count`, each in ascending order. Most are consecutive in one

@@ -13,11 +13,11 @@ test "reads a file or standard input" with scenarios {
       size 8, alignment 4, padding 3
 
       offset    size   align  field
-           0       1       1  a
-           1       3          (padding)
-           4       4       4  b
+           0       4       4  b
+           4       1       1  a
+           5       3          (padding)
 
-      group both: whole, bytes 0..8, including 3 of padding
+      group both: whole, bytes 0..5
 
       """
     expected = CommandResult { stdout }
