@@ -3,7 +3,7 @@
 // The best way to arrange a subtree depends on where it starts, but only modulo its alignment. So,
 // from the leaves up, each node gets a few arrangements that between them suit every start. Then,
 // from the root down, each node uses the one that suits the offset that it has reached.
-import ./packing { Packer, Part }
+import ./packing { Packer, Packing, Part }
 import ./record { Alignment, Field, FieldId }
 import ./shape { Shape, empty_shape }
 import ./tree { NodeId, Tree }
@@ -11,24 +11,34 @@ import ./tree { NodeId, Tree }
 // A node is arranged for at most this many starts, which covers alignments up to a cache line.
 const max_starts = 64
 
+// The searches of all the free nodes share this many states, by their numbers of children.
+const search_budget = 1 << 20
+
+// The fields in order, and whether it's certain that no permitted order ends sooner.
+pub data Arrangement { order: List<FieldId>, is_best: Bool }
+
 // Both lists are indexed by node.
 type Arranger {
   parts: List<Part>,
 
   // The order of the node's children in each of its part's shapes.
   child_orders: List<List<List<NodeId>>>,
+
+  states_per_field: Int,
+  is_best: Bool = true,
 }
 
-pub fn arrange(tree: Tree, fields: [Field]) -> List<FieldId> {
+pub fn arrange(tree: Tree, fields: [Field]) -> Arrangement {
   var arranger = Arranger {
     parts: List.filled_by(tree.node_count(), node => {
       Part([if node < fields.size { Shape.of(fields[node]) } else { empty_shape }])
     }),
     child_orders: List.filled(tree.node_count(), []),
+    states_per_field: search_budget / fields.size,
   }
 
   for node in reverse inner_nodes(tree) { arranger.arrange_node(tree, node) }
-  arranger.field_order(tree)
+  Arrangement { order: arranger.field_order(tree), is_best: arranger.is_best }
 }
 
 // Returns the nodes that have children, each before its children.
@@ -48,30 +58,38 @@ fn Arranger.arrange_node(edit self, tree: Tree, node: NodeId) {
   var align: Alignment = 1
   for child in children { align = max(align, @parts[child].align()) }
 
-  packer = if tree.kind(node) is :free { some(Packer(@parts, children)) } else { none }
   last_start = if node == tree.root { 0 } else { align - 1 }
+  packer = if tree.kind(node) is :free { some(Packer(@parts, children)) } else { none }
+  budget = @states_per_field * children.size / min(last_start + 1, max_starts)
+
   var shapes = List<Shape>(), start = 0
   while start <= last_start {
-    order = if packer is some(free) { free.pack(start) } else { @better_direction(children, start) }
+    Packing { order, is_best } = match packer {
+      some(free) => free.pack(start, budget)
+      none => Packing { order: @better_direction(children, start), is_best: true }
+    }
+
     shape = @shape_of(order, start)
     shapes.push(shape)
     @child_orders[node].push(order)
 
     // No later start can end sooner, so this arrangement does for as long as its end stays put.
-    start = max(shape.latest_start(start) + 1, start + align / max_starts)
+    next_start = shape.latest_start(start) + 1
+    start = max(next_start, start + align / max_starts)
+    if not is_best or (next_start < start and next_start <= last_start) { @is_best = false }
   }
 
   @parts[node] = Part(shapes)
 }
 
-fn Arranger.better_direction(self, chain: [NodeId], start: Size) -> List<NodeId> {
+fn Arranger.better_direction(self, chain: [NodeId], start: Int) -> List<NodeId> {
   reversed = chain.reversed()
   is_reverse_better = @shape_of(reversed, start).end(start) < @shape_of(chain, start).end(start)
   if is_reverse_better { reversed } else { chain.list() }
 }
 
 // Returns the shape of these nodes in a row, when each is arranged to suit where it falls.
-fn Arranger.shape_of(self, nodes: [NodeId], start: Size) -> Shape {
+fn Arranger.shape_of(self, nodes: [NodeId], start: Int) -> Shape {
   var shape = empty_shape
   for node in nodes {
     part = @parts[node]

@@ -1,7 +1,8 @@
 import random
-import ./brute_force { end_of }
+import ./brute_force { end_of, keep_by_rank, random_sets }
 import ./orderings { Orderings }
 import ./record { FieldSize }
+import ./samples { random_fields }
 
 // Returns where the last field ends, given each field's size and alignment.
 fn arranged_end(sizes: [(Int, Int)], sets: [List<u32>]) -> Int {
@@ -13,7 +14,7 @@ fn arranged_end(sizes: [(Int, Int)], sets: [List<u32>]) -> Int {
 
   var orderings = Orderings(fields.size)
   for set in sets { expect orderings.keep_together(set) }
-  end_of(fields, arrange(orderings.tree, fields))
+  end_of(fields, arrange(orderings.tree, fields).order)
 }
 
 test "small fields fill the gap after an over-aligned one" {
@@ -37,4 +38,29 @@ test "ordinary fields with no groups need no padding between them" (seed: u64) {
   })
 
   expect arranged_end(sizes, []) == sizes.sum(((size, _)) => size)
+}
+
+test "an order that's called the best is, and up to a cache line a small one always is" (
+  seed: u64,
+) {
+  var rng = random.new(seed)
+  count = 1 + rng.below(7)
+  largest_align = 1 << rng.below(11)
+  fields = random_fields(edit rng, count, largest_align)
+  sets = random_sets(edit rng, count, rng.below(5))
+  var orderings = Orderings(count)
+  for set in sets { _ = orderings.keep_together(set) }
+
+  (_, orders) = keep_by_rank(count, sets)
+  Arrangement { order, is_best } = arrange(orderings.tree, fields)
+  expect orders.has(order)
+  expect is_best or largest_align > 64
+  if is_best {
+    expect end_of(fields, order) == orders.map(other => end_of(fields, other)).min()
+  }
+}
+
+test "sizes and alignments near the limit don't overflow" {
+  half = 1 << 55
+  expect arranged_end([(1, half), (half - 1, 1), (1, 1)], [[0, 1]]) == half + 1
 }

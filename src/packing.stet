@@ -5,6 +5,12 @@ import ./shape { Shape }
 // A greedy step compares at most this many piles of each alignment.
 const piles_compared = 32
 
+// A search can use this many states, whatever its budget. It's enough for any six parts.
+const min_states = 64
+
+// Roughly how far each stretch starts after the last, for sharing out the budget.
+const parts_per_stretch = 8
+
 // One or more fields that stay together, and the shapes of the best ways to arrange them.
 pub type Part { pub readonly shapes: List<Shape>, pub readonly length: Int }
 
@@ -16,11 +22,11 @@ pub fn Part.new(take shapes: List<Shape>) -> Part {
 pub fn Part.align(self) -> Alignment { @shapes[0].align }
 
 // Returns the index of the shape that ends soonest.
-pub fn Part.best_shape(self, start: Size) -> Int {
+pub fn Part.best_shape(self, start: Int) -> Int {
   @shapes.find_min_by(shape => shape.end(start)) else panic("a part has a shape")
 }
 
-pub fn Part.end(self, start: Size) -> Int { @shapes[@best_shape(start)].end(start) }
+pub fn Part.end(self, start: Int) -> Int { @shapes[@best_shape(start)].end(start) }
 
 // Parts that can stand in for each other, since they differ only by multiples of every alignment.
 type Pile { part: Part, ids: List<u32> }
@@ -49,17 +55,45 @@ fn without_multiples(shapes: [Shape], align: Alignment) -> List<Shape> {
   shapes.map(shape => Shape { ..shape, tail: shape.tail - (shortest - shortest % align) })
 }
 
-// Returns the ids in order.
-pub fn Packer.pack(self, start: Size) -> List<u32> {
+// The ids in order, and whether it's certain that no other order ends sooner.
+pub data Packing { order: List<u32>, is_best: Bool }
+
+// Packs greedily, and then improves on that with a search of about `budget` states. A few parts, or
+// many of a few kinds, get the best of all orders.
+pub fn Packer.pack(self, start: Int, budget: Int) -> Packing {
+  var sequence = @pack_greedily(start)
+  is_best = @is_tight(sequence, start) or @improve(edit sequence, start, budget)
+
   var used = List.filled(@piles.size, 0)
-  @pack_greedily(start).map(pile => {
+  order = sequence.map(pile => {
     used[pile] += 1
     @piles[pile].ids[used[pile] - 1]
   })
+
+  Packing { order, is_best }
+}
+
+fn Packer.end(self, sequence: [Int], start: Int) -> Int {
+  var end = start
+  for pile in sequence { end = @piles[pile].part.end(end) }
+  end
+}
+
+// Whether the only padding is what every order has: the least before the first part, and the least
+// inside each.
+fn Packer.is_tight(self, sequence: [Int], start: Int) -> Bool {
+  var least_first_gap = Int.max_value(), length = 0
+  for pile in sequence {
+    part = @piles[pile].part
+    least_first_gap = min(least_first_gap, part.end(start) - start - part.length)
+    length += part.length
+  }
+
+  @end(sequence, start) == start + least_first_gap + length
 }
 
 // Returns the pile to draw from at each step.
-fn Packer.pack_greedily(self, start: Size) -> List<Int> {
+fn Packer.pack_greedily(self, start: Int) -> List<Int> {
   var left = @piles.map(pile => pile.ids.size)
 
   // Each shelf has the piles of one alignment that aren't used up.
@@ -69,7 +103,7 @@ fn Packer.pack_greedily(self, start: Size) -> List<Int> {
     shelves[shelves.size - 1].push(index)
   }
 
-  var sequence = List<Int>(), offset: Size = start
+  var sequence = List<Int>(), offset = start
   while @best_next(shelves, offset) is some((shelf, at)) {
     pile = shelves[shelf][at]
     sequence.push(pile)
@@ -83,7 +117,7 @@ fn Packer.pack_greedily(self, start: Size) -> List<Int> {
 
 // Returns a shelf and a place on it. It prefers the least padding, then the largest alignment,
 // which saves the easier parts for filling gaps, and then the end that suits the most alignments.
-fn Packer.best_next(self, shelves: [List<Int>], offset: Size) -> (Int, Int)? {
+fn Packer.best_next(self, shelves: [List<Int>], offset: Int) -> (Int, Int)? {
   var best: (Int, Int)? = none, best_cost = (Int.max_value(), 0, 0)
   for shelf, piles in shelves {
     for at, pile in piles.first_items(piles_compared) {
@@ -97,4 +131,91 @@ fn Packer.best_next(self, shelves: [List<Int>], offset: Size) -> (Int, Int)? {
   }
 
   best
+}
+
+// Some of a pile's parts. In a state of the search, the number of them that have been placed is a
+// digit whose place value is `stride`.
+type Draw { pile: Int, count: Int, stride: Int = 0 }
+
+// Puts the whole sequence in its best order and returns true, if the budget allows. Otherwise it
+// does that for one stretch after another.
+fn Packer.improve(self, edit sequence: List<Int>, start: Int, budget: Int) -> Bool {
+  whole_states = max(budget, min_states)
+  is_small = first_draws(sequence, whole_states).sum(draw => draw.count) == sequence.size
+  stretch_count = sequence.size.ceil_div(parts_per_stretch)
+  max_states = if is_small { whole_states } else { max(budget / stretch_count, min_states) }
+
+  var done = 0, offset = start
+  loop {
+    draws = first_draws(sequence[done..], max_states)
+    end = done + draws.sum(draw => draw.count)
+    if not @is_tight(sequence[done..end], offset) {
+      sequence[done..end].copy_from(@best_order(draws, offset))
+    }
+
+    if end == sequence.size { return is_small }
+
+    // Stretches overlap by half, so that a part can move from one to the next.
+    middle = (done + end + 1) / 2
+    offset = @end(sequence[done..middle], offset)
+    done = middle
+  }
+}
+
+// Counts the longest start of the sequence that can be searched with this many states.
+fn first_draws(sequence: [Int], max_states: Int) -> List<Draw> {
+  var draws = List<Draw>(), states = 1
+  for pile in sequence {
+    at = draws.find_where(draw => draw.pile == pile) else draws.size
+    count = draws.get(at)?.count else 0
+    states = states / (count + 1) * (count + 2)
+    if states > max_states { break }
+    if at == draws.size { draws.push(Draw { pile, count: 1 }) } else { draws[at].count += 1 }
+  }
+
+  var stride = 1
+  for edit draw in draws {
+    draw.stride = stride
+    stride *= draw.count + 1
+  }
+
+  draws
+}
+
+// Finds the soonest end for every selection of the parts, from those for one part fewer.
+fn Packer.best_order(self, draws: [Draw], start: Int) -> List<Int> {
+  last_state = draws.sum(draw => draw.count * draw.stride)
+  var ends = List.filled(last_state + 1, Int.max_value())
+  var last_draws = List.filled(last_state + 1, u8(0))
+  var placed = List.filled(draws.size, 0)
+  ends[0] = start
+  for state in 1..=last_state {
+    count_up(edit placed, draws)
+    for at, draw in draws {
+      if placed[at] == 0 { continue }
+      end = @piles[draw.pile].part.end(ends[state - draw.stride])
+      if end < ends[state] { (ends[state], last_draws[state]) = (end, u8(at)) }
+    }
+  }
+
+  var sequence = List<Int>(), state = last_state
+  while state > 0 {
+    draw = draws[last_draws[state]]
+    sequence.push(draw.pile)
+    state -= draw.stride
+  }
+
+  sequence.reverse()
+  sequence
+}
+
+// Moves the digits on to the next state.
+fn count_up(edit placed: [Int], draws: [Draw]) {
+  var at = 0
+  while placed[at] == draws[at].count {
+    placed[at] = 0
+    at += 1
+  }
+
+  placed[at] += 1
 }

@@ -11,5 +11,5 @@ pub fn plan(record: Record) -> Layout {
     orderings.forget_history()
   }
 
-  Layout(record.fields, arrange(orderings.tree, record.fields))
+  Layout(record.fields, arrange(orderings.tree, record.fields).order)
 }

@@ -3,7 +3,7 @@ import ./record { Alignment, Field }
 
 // Alignments are powers of two, so however many fields a sequence has, it acts like `head` bytes,
 // then padding up to its largest alignment, and then `tail` bytes.
-pub data Shape { align: Alignment, head: Size, tail: Size }
+pub data Shape { align: Alignment, head: Int, tail: Int }
 
 pub const empty_shape = Shape { align: 1, head: 0, tail: 0 }
 
@@ -11,13 +11,13 @@ pub fn Shape.of(field: Field) -> Shape { Shape { align: field.align, head: 0, ta
 
 // Never decreases as `start` increases. So of two ways to begin a sequence, the one that ends
 // sooner is at least as good, whatever follows.
-pub fn Shape.end(self, start: Size) -> Int { align_up(start + @head, @align) + @tail }
+pub fn Shape.end(self, start: Int) -> Int { align_up(start + @head, @align) + @tail }
 
 // The fewest bytes that it takes from any start.
 pub fn Shape.length(self) -> Int { @head + @tail }
 
 // Returns the latest start that gives the same end as this one.
-pub fn Shape.latest_start(self, start: Size) -> Int { @end(start) - @length() }
+pub fn Shape.latest_start(self, start: Int) -> Int { @end(start) - @length() }
 
 // Returns the shape of this sequence followed by another.
 pub fn Shape.then(self, next: Shape) -> Shape {
