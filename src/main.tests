@@ -1,7 +1,7 @@
 // These tests run the real main on a simulated machine.
 import server/scenarios { CommandResult, run_command, start_command }
 
-const pair = "field a 1 1\nfield b 4 4\ngroup both a b\n"
+const pair = "field b 4 4\nfield a 1 1\ngroup both a b\n"
 
 fn with_tool(scene: fn()) {
   scenarios.run(main, autostart: false, files: [("pair", pair)], scene)
@@ -10,7 +10,7 @@ fn with_tool(scene: fn()) {
 test "reads a file or standard input" with scenarios {
   with_tool(() => {
     stdout = """
-      size 8, alignment 4, padding 3
+      size 8, alignment 4, padding 3 (the least possible)
 
       offset    size   align  field
            0       4       4  b

@@ -18,3 +18,6 @@ pub data Field { name: Text, size: FieldSize, align: Alignment }
 pub data Group { name: Text, members: List<FieldId> }
 
 pub data Record { fields: List<Field>, groups: List<Group> }
+
+// Returns the record's size without any padding.
+pub fn Record.field_bytes(self) -> Int { @fields.sum(field => field.size) }

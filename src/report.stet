@@ -1,11 +1,15 @@
 // Writes a layout for people to read.
 import ./layout { ByteRange, Layout }
+import ./plan { Plan }
 import ./record { Group, Record }
 
-pub fn render(record: Record, layout: Layout) -> Text {
-  var out = ""
-  padding = layout.size - record.fields.sum(field => field.size)
-  out.add("size {layout.size}, alignment {layout.align}, padding {padding}\n\n")
+pub fn render(record: Record, plan: Plan) -> Text {
+  layout = plan.layout
+  padding = layout.size - record.field_bytes()
+  var out = "size {layout.size}, alignment {layout.align}, padding {padding}"
+  out.add(
+    if plan.is_smallest { " (the least possible)\n\n" } else { " (less may be possible)\n\n" }
+  )
   add_fields(edit out, record, layout)
   if not record.groups.is_empty() { out.add("\n") }
   for group in record.groups {
