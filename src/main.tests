@@ -27,6 +27,30 @@ test "reads a file or standard input" with scenarios {
   })
 }
 
+test "a split group is shown with its ranges and what it conflicts with" with scenarios {
+  input = """
+    field a 4 4
+    field b 4 4
+    field c 4 4
+    group ab a b
+    group all a b c
+    group bc b c
+    group ac a c
+    """
+  groups = """
+    group ab: whole, bytes 0..8
+    group all: whole, bytes 0..12
+    group bc: whole, bytes 4..12
+    group ac: split, bytes 0..4 8..12
+      conflicts with ab and bc
+
+    """
+  with_tool(() => {
+    result = run_command("", input: input)
+    expect result.exit_code == 0 and result.stdout.ends_with(groups)
+  })
+}
+
 test "a mistake in the record exits with 1, and one in the command with 2" with scenarios {
   with_tool(() => {
     expect run_command("", input: "field a 1 1\ngroup g b")

@@ -11,7 +11,7 @@ import ./record { Rank }
 type Probe { side: Int, from: Int, cut: Int }
 
 pub type Overlaps {
-  position_count: Int,
+  pub readonly position_count: Int,
 
   // By rank. A split group has none.
   runs: List<Run?>,

@@ -1,11 +1,19 @@
 // Decides which groups stay whole, and lays the record out.
 import ./arrange { arrange }
-import ./layout { Layout }
+import ./layout { ByteRange, Layout }
 import ./orderings { Orderings }
-import ./record { FieldId, Record }
+import ./overlaps { Overlaps }
+import ./record { FieldId, Rank, Record }
+import ./rivals { find_rivals }
+
+// What became of a group. If it was split, `rivals` has the higher-ranked groups that rule it out.
+pub data Outcome { ranges: List<ByteRange>, rivals: List<Rank> }
 
 pub data Plan {
   layout: Layout,
+
+  // By rank.
+  outcomes: List<Outcome>,
 
   // Whether it's certain that no smaller layout keeps the same groups whole.
   is_smallest: Bool,
@@ -21,7 +29,27 @@ pub fn plan(record: Record) -> Plan {
   arrangement = arrange(orderings.tree, record.fields)
   layout = listed_or(Layout(record.fields, arrangement.order), record, is_kept)
   is_smallest = arrangement.is_best or layout.size - record.field_bytes() < layout.align
-  Plan { layout, is_smallest }
+  outcomes = outcomes_in(layout, record, is_kept)
+  Plan { layout, outcomes, is_smallest }
+}
+
+fn outcomes_in(layout: Layout, record: Record, is_kept: [Bool]) -> List<Outcome> {
+  runs = record.groups.map(group => layout.runs(group.members))
+  kept_runs =
+    List.filled_by(runs.size, rank => if is_kept[rank] { some(runs[rank][0]) } else { none })
+  var overlaps = Overlaps(record.fields.size, kept_runs), outcomes = List<Outcome>()
+  for rank, group in record.groups {
+    var rivals = List<Rank>()
+    if is_kept[rank] {
+      overlaps.admit(Rank(rank))
+    } else {
+      rivals = find_rivals(edit overlaps, runs[rank])
+    }
+
+    outcomes.push(Outcome { ranges: layout.ranges(group.members), rivals })
+  }
+
+  outcomes
 }
 
 // Prefers the order that the programmer listed, unless it's larger or splits a kept group.

@@ -13,7 +13,7 @@ test "a small record agrees with trying every order" (seed: u64) {
   group_count = rng.below(9)
   record = random_record(edit rng, field_count, group_count)
   (is_kept, orders) = keep_by_rank(field_count, record.groups.map(group => group.members))
-  Plan { layout, is_smallest } = plan(record)
+  Plan { layout, is_smallest, .. } = plan(record)
   expect whole_groups(record, layout) == is_kept
 
   align = record.fields.map(field => field.align).max() else 1
@@ -51,7 +51,7 @@ test "a record that was packed by hand doesn't grow, though it's too large to se
     text.add("field c{line} {64 - first - second} 1\n")
   }
 
-  Plan { layout, is_smallest } = plan(parse(text))
+  Plan { layout, is_smallest, .. } = plan(parse(text))
   expect layout.size == 6400 and is_smallest
 }
 
@@ -59,4 +59,22 @@ test "a size that isn't known to be the least isn't called that" {
   var rng = random.new(1)
   fields = random_fields(edit rng, 200, 4096)
   expect not plan(Record { fields, groups: [] }).is_smallest
+}
+
+test "a conflicting set has only kept groups of higher rank, and needs each one" (seed: u64) {
+  var rng = random.new(seed)
+  field_count = 3 + rng.below(20)
+  record = random_record(edit rng, field_count, 25)
+  outcomes = plan(record).outcomes
+  for rank, outcome in outcomes {
+    expect outcome.rivals.is_empty() == (outcome.ranges.size == 1)
+    if outcome.rivals.is_empty() { continue }
+
+    expect outcome.rivals.all(rival => rival < rank and outcomes[rival].ranges.size == 1)
+    sets = outcome.rivals.map(rival => record.groups[rival].members) + [record.groups[rank].members]
+    expect not has_order(field_count, sets)
+    for dropped in 0..outcome.rivals.size {
+      expect has_order(field_count, sets[..dropped].list() + sets[dropped + 1..])
+    }
+  }
 }

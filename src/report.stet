@@ -12,8 +12,13 @@ pub fn render(record: Record, plan: Plan) -> Text {
   )
   add_fields(edit out, record, layout)
   if not record.groups.is_empty() { out.add("\n") }
-  for group in record.groups {
-    add_group(edit out, record, group, layout.ranges(group.members))
+  for rank, outcome in plan.outcomes {
+    add_group(edit out, record, record.groups[rank], outcome.ranges)
+    if not outcome.rivals.is_empty() {
+      out.add(
+        "  conflicts with {listed(outcome.rivals.map(rival => record.groups[rival].name[..]), "and")}\n"
+      )
+    }
   }
 
   out
@@ -55,4 +60,11 @@ fn add_group(edit out: Text, record: Record, group: Group, ranges: [ByteRange]) 
   padding = ranges.sum(range => range.end - range.start) - field_bytes
   if padding > 0 { out.add(", including {padding} of padding") }
   out.add("\n")
+}
+
+// Writes names as in "a, b and c".
+fn listed(names: [Str], conjunction: Str) -> Text {
+  last = names.size - 1
+  if last == 0 { return names[0] }
+  "{names[..last].join(", ")} {conjunction} {names[last]}"
 }
