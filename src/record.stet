@@ -21,3 +21,7 @@ pub data Record { fields: List<Field>, groups: List<Group> }
 
 // Returns the record's size without any padding.
 pub fn Record.field_bytes(self) -> Int { @fields.sum(field => field.size) }
+
+pub fn Group.has(self, field: FieldId) -> Bool {
+  @members.get(@members.partition_point(member => member < field)) == field
+}
