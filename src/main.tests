@@ -43,6 +43,10 @@ test "a split group is shown with its ranges and what it conflicts with" with sc
     group bc: whole, bytes 4..12
     group ac: split, bytes 0..4 8..12
       conflicts with ab and bc
+      one of c, a and b must lie between the other two, but there
+        c would split ab
+        a would split bc
+        b would split ac
 
     """
   with_tool(() => {

@@ -1,13 +1,15 @@
 // Decides which groups stay whole, and lays the record out.
 import ./arrange { arrange }
+import ./conflict { Conflict }
+import ./evidence { find_evidence }
 import ./layout { ByteRange, Layout }
 import ./orderings { Orderings }
 import ./overlaps { Overlaps }
 import ./record { FieldId, Rank, Record }
 import ./rivals { find_rivals }
 
-// What became of a group. If it was split, `rivals` has the higher-ranked groups that rule it out.
-pub data Outcome { ranges: List<ByteRange>, rivals: List<Rank> }
+// What became of a group. It has a conflict just if it was split.
+pub data Outcome { ranges: List<ByteRange>, conflict: Conflict? }
 
 pub data Plan {
   layout: Layout,
@@ -30,7 +32,21 @@ pub fn plan(record: Record) -> Plan {
   layout = listed_or(Layout(record.fields, arrangement.order), record, is_kept)
   is_smallest = arrangement.is_best or layout.size - record.field_bytes() < layout.align
   outcomes = outcomes_in(layout, record, is_kept)
+  for rank in 0..outcomes.size {
+    if not is_justified(record, outcomes, Rank(rank)) {
+      panic("a group is split only by a conflict")
+    }
+  }
+
   Plan { layout, outcomes, is_smallest }
+}
+
+// Whether the group is whole, or else is shown to conflict with whole groups of higher rank. This
+// runs on every plan, so that a bug in the tree or the searches can't split a group needlessly.
+fn is_justified(record: Record, outcomes: [Outcome], rank: Rank) -> Bool {
+  conflict = outcomes[rank].conflict else return outcomes[rank].ranges.size == 1
+  conflict.is_valid(record.groups)
+    and conflict.rivals(rank).all(rival => rival < rank and outcomes[rival].ranges.size == 1)
 }
 
 fn outcomes_in(layout: Layout, record: Record, is_kept: [Bool]) -> List<Outcome> {
@@ -38,15 +54,17 @@ fn outcomes_in(layout: Layout, record: Record, is_kept: [Bool]) -> List<Outcome>
   kept_runs =
     List.filled_by(runs.size, rank => if is_kept[rank] { some(runs[rank][0]) } else { none })
   var overlaps = Overlaps(record.fields.size, kept_runs), outcomes = List<Outcome>()
-  for rank, group in record.groups {
-    var rivals = List<Rank>()
+  for index, group in record.groups {
+    rank = Rank(index)
+    var conflict: Conflict? = none
     if is_kept[rank] {
-      overlaps.admit(Rank(rank))
+      overlaps.admit(rank)
     } else {
       rivals = find_rivals(edit overlaps, runs[rank])
+      conflict = find_evidence(layout, overlaps, rank, runs[rank], rivals)
     }
 
-    outcomes.push(Outcome { ranges: layout.ranges(group.members), rivals })
+    outcomes.push(Outcome { ranges: layout.ranges(group.members), conflict })
   }
 
   outcomes

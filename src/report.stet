@@ -1,7 +1,8 @@
 // Writes a layout for people to read.
+import ./conflict { Conflict }
 import ./layout { ByteRange, Layout }
 import ./plan { Plan }
-import ./record { Group, Record }
+import ./record { Group, Rank, Record }
 
 pub fn render(record: Record, plan: Plan) -> Text {
   layout = plan.layout
@@ -14,11 +15,7 @@ pub fn render(record: Record, plan: Plan) -> Text {
   if not record.groups.is_empty() { out.add("\n") }
   for rank, outcome in plan.outcomes {
     add_group(edit out, record, record.groups[rank], outcome.ranges)
-    if not outcome.rivals.is_empty() {
-      out.add(
-        "  conflicts with {listed(outcome.rivals.map(rival => record.groups[rival].name[..]), "and")}\n"
-      )
-    }
+    if outcome.conflict is some(conflict) { add_conflict(edit out, record, Rank(rank), conflict) }
   }
 
   out
@@ -60,6 +57,18 @@ fn add_group(edit out: Text, record: Record, group: Group, ranges: [ByteRange]) 
   padding = ranges.sum(range => range.end - range.start) - field_bytes
   if padding > 0 { out.add(", including {padding} of padding") }
   out.add("\n")
+}
+
+fn add_conflict(edit out: Text, record: Record, split: Rank, conflict: Conflict) {
+  rivals = conflict.rivals(split).map(rival => record.groups[rival].name[..])
+  out.add("  conflicts with {listed(rivals, "and")}\n")
+
+  fields = conflict.ties.map(tie => record.fields[tie.avoided].name[..])
+  out.add("  one of {listed(fields, "and")} must lie between the other two, but there\n")
+  for tie in conflict.ties {
+    groups = tie.links.map(link => record.groups[link.group].name[..])
+    out.add("    {record.fields[tie.avoided].name} would split {listed(groups, "or")}\n")
+  }
 }
 
 // Writes names as in "a, b and c".
