@@ -8,7 +8,14 @@ import ./record { Rank }
 
 // Looks for runs that start in `from..cut` and reach `cut`. On side 1, positions count from the
 // end.
-type Probe { side: Int, from: Int, cut: Int }
+type Probe { side: Int, from: Int, cut: Int, role: Role }
+
+// A long conflict is mostly a straight line of groups. Half of a search goes to following such
+// lines by their longest steps, so that it needn't find all the groups along the way.
+type Role =
+  | edge  // Starts a line in each direction.
+  | line  // Continues a line.
+  | other
 
 pub type Overlaps {
   pub readonly position_count: Int,
@@ -21,7 +28,8 @@ pub type Overlaps {
   admitted: Set<(u32, u32)> = Set(),
 
   // The current search. The groups that it has found are hidden from the indexes.
-  probes: Deque<Probe> = Deque(),
+  line_probes: Deque<Probe> = Deque(),
+  other_probes: Deque<Probe> = Deque(),
   pub readonly found: List<Rank> = [],
 }
 
@@ -50,38 +58,59 @@ fn Overlaps.set_visible(edit self, rank: Rank, is_visible: Bool) {
 // Starts a new search, from a group that has these runs.
 pub fn Overlaps.search_from(edit self, runs: [Run]) {
   while @found.pop() is some(rank) { @set_visible(rank, true) }
-  @probes.clear()
-  @add_probes(runs)
+  @line_probes.clear()
+  @other_probes.clear()
+  @add_probes(runs, [:edge, :edge])
 }
 
 // Goes on until it has found `count` groups in all, or there are no more. The probes take turns, so
 // that a crowd of groups at one edge can't hold up the others.
 pub fn Overlaps.find(edit self, count: Int) {
-  while @found.size < count and @probes.pop_front() is some(probe) {
+  while @found.size < count and @next_probe() is some(probe) {
     rank = @sides[probe.side].farthest(probe.from, probe.cut) else continue
     @set_visible(rank, false)
     @found.push(rank)
-    @probes.push_back(probe)
-    @add_probes([@run(rank)])
+    @add_probe(Probe { ..probe, role: :other })
+
+    var roles = [Role.other, :other]
+    match probe.role {
+      :edge => roles.fill(:line)
+      :line => roles[probe.side] = :line
+      :other => {}
+    }
+
+    @add_probes([@run(rank)], roles)
+  }
+}
+
+fn Overlaps.next_probe(edit self) -> Probe? {
+  if @found.size % 2 == 0 {
+    @line_probes.pop_front() else @other_probes.pop_front()
+  } else {
+    @other_probes.pop_front() else @line_probes.pop_front()
   }
 }
 
 // A run overlaps a group just if it crosses one of the group's edges, and either starts after the
 // group's first field or ends before its last.
-fn Overlaps.add_probes(edit self, runs: [Run]) {
+fn Overlaps.add_probes(edit self, runs: [Run], roles: [Role; 2]) {
   (first, last) = (Int(runs[0].first), Int(runs[runs.size - 1].last))
   for run in runs {
     for cut in [Int(run.first), Int(run.last) + 1] {
-      if first + 1 < cut { @probes.push_back(Probe { side: 0, from: first + 1, cut }) }
-      if cut < last {
-        @probes.push_back(Probe {
-          side: 1,
-          from: @position_count - last,
-          cut: @position_count - cut,
-        })
-      }
+      @add_probe(Probe { side: 0, from: first + 1, cut, role: roles[0] })
+      @add_probe(Probe {
+        side: 1,
+        from: @position_count - last,
+        cut: @position_count - cut,
+        role: roles[1],
+      })
     }
   }
+}
+
+fn Overlaps.add_probe(edit self, probe: Probe) {
+  if probe.from >= probe.cut { return }
+  if probe.role is :other { @other_probes.push_back(probe) } else { @line_probes.push_back(probe) }
 }
 
 // Finds the visible run that reaches farthest, of those that start in a range of positions.

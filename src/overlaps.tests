@@ -55,3 +55,12 @@ test "of groups with the same fields, only the first is found" {
   overlaps.find(9)
   expect overlaps.found == [0]
 }
+
+test "a search crosses a crowd of groups in long steps" {
+  windows = List.filled_by(900, first => some(Run { first: u32(first), last: u32(first + 100) }))
+  var overlaps = Overlaps(1000, windows)
+  for rank in 0..windows.size { overlaps.admit(Rank(rank)) }
+  overlaps.search_from([Run { first: 0, last: 0 }, Run { first: 999, last: 999 }])
+  overlaps.find(32)
+  expect overlaps.found.any(rank => 400 <= rank < 500)
+}
