@@ -8,8 +8,10 @@ import ./record { Alignment, Field, FieldId }
 import ./shape { Shape, empty_shape }
 import ./tree { NodeId, Tree }
 
-// A node is arranged for at most this many starts, which covers alignments up to a cache line.
-const max_starts = 64
+// How many arrangements a node gets before it has to skip some starts. The most is enough for any
+// alignment up to a cache line, and only records of thousands of fields get fewer.
+const most_starts = 64
+const fewest_starts = 8
 
 // The searches of all the free nodes share this many states, by their numbers of children.
 const search_budget = 1 << 20
@@ -25,6 +27,7 @@ type Arranger {
   child_orders: List<List<List<NodeId>>>,
 
   states_per_field: Int,
+  exact_starts: Int,
   is_best: Bool = true,
 }
 
@@ -35,6 +38,7 @@ pub fn arrange(tree: Tree, fields: [Field]) -> Arrangement {
     }),
     child_orders: List.filled(tree.node_count(), []),
     states_per_field: search_budget / fields.size,
+    exact_starts: (search_budget / fields.size / 2).clamp(fewest_starts, most_starts),
   }
 
   for node in reverse inner_nodes(tree) { arranger.arrange_node(tree, node) }
@@ -60,7 +64,7 @@ fn Arranger.arrange_node(edit self, tree: Tree, node: NodeId) {
 
   last_start = if node == tree.root { 0 } else { align - 1 }
   packer = if tree.kind(node) is :free { some(Packer(@parts, children)) } else { none }
-  budget = @states_per_field * children.size / min(last_start + 1, max_starts)
+  budget = @states_per_field * children.size / min(last_start + 1, most_starts)
 
   var shapes = List<Shape>(), start = 0
   while start <= last_start {
@@ -75,7 +79,8 @@ fn Arranger.arrange_node(edit self, tree: Tree, node: NodeId) {
 
     // No later start can end sooner, so this arrangement does for as long as its end stays put.
     next_start = shape.latest_start(start) + 1
-    start = max(next_start, start + align / max_starts)
+    step = if shapes.size < @exact_starts { 1 } else { align / @exact_starts }
+    start = max(next_start, start + step)
     if not is_best or (next_start < start and next_start <= last_start) { @is_best = false }
   }
 

@@ -64,3 +64,16 @@ test "sizes and alignments near the limit don't overflow" {
   half = 1 << 55
   expect arranged_end([(1, half), (half - 1, 1), (1, 1)], [[0, 1]]) == half + 1
 }
+
+test "a few fields are arranged exactly, even at the alignment of a page" {
+  fields = [(4096, 4096), (1, 1), (4, 4), (4, 4096)].map(((size, align)) => Field {
+    name: "f",
+    size: FieldSize(size),
+    align: Alignment(align),
+  })
+
+  var orderings = Orderings(4)
+  expect orderings.keep_together([0, 1, 2])
+  Arrangement { order, is_best } = arrange(orderings.tree, fields)
+  expect is_best and end_of(fields, order) == 4096 + 4096
+}
