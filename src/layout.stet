@@ -16,13 +16,77 @@ pub type Layout {
   pub readonly size: Int,
   pub readonly align: Alignment,
 }
+  claim @positions.size == @order.size and @bytes.size == @order.size
+  claim are_inverse(@order, @positions)
+
+  // Each field is inside the record, and ends before any later one starts.
+  claim every field in @bytes { 0 <= field.start < field.end <= @size }
+  claim every one in 0..@bytes.size {
+    every other in 0..@bytes.size {
+      if @positions[one] < @positions[other] { @bytes[one].end <= @bytes[other].start }
+    }
+  }
+
+spec fn are_inverse(order: [FieldId], positions: [u32]) -> Bool {
+  order.size == positions.size
+    and (every position, id in order { id < positions.size and positions[id] == position })
+    and (every id, position in positions { position < order.size and order[position] == id })
+}
+
+// Whether each field has bytes of its own inside the record, with its size and alignment.
+pub spec fn Layout.holds(self, fields: [Field]) -> Bool {
+  @bytes.size == fields.size and every id, own in @bytes {
+    0 <= own.start
+      and own.end <= @size
+      and own.end - own.start == fields[id].size
+      and own.start % fields[id].align == 0
+      and every other_id, other in @bytes { other_id == id or own.is_apart_from(other) }
+  }
+}
+
+// Whether the ranges contain all of these fields, and no byte of any other.
+pub spec fn Layout.is_covered(self, members: [FieldId], ranges: [ByteRange]) -> Bool {
+  (every id in members {
+    id < @bytes.size and any range in ranges { range.contains(@bytes[id]) }
+  })
+    and every id, field in @bytes {
+      (any member in members { member == id })
+        or every range in ranges { range.is_apart_from(field) }
+    }
+}
+
+spec fn ByteRange.contains(self, other: ByteRange) -> Bool {
+  @start <= other.start and other.end <= @end
+}
+
+spec fn ByteRange.is_apart_from(self, other: ByteRange) -> Bool {
+  @end <= other.start or other.end <= @start
+}
 
 // Places each field in turn at the first offset that suits it. The order has to name each once.
 pub fn Layout.new(fields: [Field], order: [FieldId]) -> Layout {
+  claim result.holds(fields)
+
   positions = positions_in(order, fields.size)
   var bytes = List.filled(fields.size, ByteRange { start: 0, end: 0 })
   var end = 0, align: Alignment = 1
-  for id in order {
+  for position, id in order {
+    invariant bytes.size == fields.size and 0 <= end
+    invariant every one in 0..fields.size {
+      if positions[one] < position {
+        0 <= bytes[one].start
+          and bytes[one].end <= end
+          and bytes[one].end - bytes[one].start == fields[one].size
+          and bytes[one].start % fields[one].align == 0
+      }
+    }
+
+    invariant every one in 0..fields.size {
+      every other in 0..fields.size {
+        if positions[one] < positions[other] < position { bytes[one].end <= bytes[other].start }
+      }
+    }
+
     field = fields[id]
     start = end.round_up(field.align)
     end = start + field.size
@@ -35,10 +99,15 @@ pub fn Layout.new(fields: [Field], order: [FieldId]) -> Layout {
 
 // Inverts the order.
 fn positions_in(order: [FieldId], field_count: Size) -> List<u32> {
+  claim result.size == field_count and are_inverse(order, result)
+
   var positions = List.filled(field_count, u32(0))
   for position, id in order { positions[id] = u32(position) }
-  for id, position in positions {
-    if order.size != field_count or order[position] != id { panic("an order has each field once") }
+  if order.size != field_count { panic("an order has every field") }
+  for index in 0..field_count {
+    if order[positions[index]] != index or positions[order[index]] != index {
+      panic("an order has each field once")
+    }
   }
 
   positions
@@ -49,9 +118,36 @@ pub data Run { first: u32, last: u32 }
 
 // Returns the fewest runs that hold just these fields, in ascending order.
 pub fn Layout.runs(self, members: [FieldId]) -> List<Run> {
-  var positions = members.map(id => @positions[id]), runs = List<Run>()
+  claim every run in result { run.first <= run.last < @order.size }
+  claim every id in members {
+    id < @order.size and any run in result { run.first <= @positions[id] <= run.last }
+  }
+
+  claim every run in result {
+    every position in run.first..=run.last { members.has(@order[position]) }
+  }
+
+  var positions = members.map(id => @positions[id])
   positions.sort()
-  for position in positions {
+  merge_consecutive(positions)
+}
+
+fn merge_consecutive(sorted: [u32]) -> List<Run> {
+  proved require every i in 1..sorted.size { sorted[i - 1] <= sorted[i] }
+  claim every run in result { run.is_within(sorted) }
+  claim every position in sorted {
+    any run in result { run.first <= position <= run.last }
+  }
+
+  var runs = List<Run>()
+  for at, position in sorted {
+    invariant every run in runs { run.is_within(sorted) }
+    invariant every done in sorted[..at] {
+      any run in runs { run.first <= done <= run.last }
+    }
+
+    invariant if runs.size > 0 { at > 0 and runs[runs.size - 1].last == sorted[at - 1] }
+
     if edit runs.last() is some(run) and position <= run.last + 1 {
       run.last = position
     } else {
@@ -62,8 +158,16 @@ pub fn Layout.runs(self, members: [FieldId]) -> List<Run> {
   runs
 }
 
+spec fn Run.is_within(self, positions: [u32]) -> Bool {
+  @first <= @last and every position: u32 {
+    if @first <= position <= @last { positions.has(position) }
+  }
+}
+
 // Returns a range for each run of these fields. It includes any padding inside the run.
 pub fn Layout.ranges(self, members: [FieldId]) -> List<ByteRange> {
+  claim @is_covered(members, result)
+
   @runs(members).map(run => ByteRange {
     start: @bytes[@order[run.first]].start,
     end: @bytes[@order[run.last]].end,
