@@ -3,7 +3,7 @@
 // Of any three fields, one lies between the other two. But if whole groups lead from one field to
 // another, each sharing a field with the next, then they cover everything in between. So there's no
 // order if each two of three fields are tied by groups that don't have the third.
-import ./record { FieldId, Group, Rank }
+import ./record { FieldId, Rank, Record }
 
 // One step of a tie. The group has this field, and the one that the step before led to.
 pub data Link { group: Rank, field: FieldId }
@@ -11,35 +11,124 @@ pub data Link { group: Rank, field: FieldId }
 // The links lead from one field to another, through groups that don't have `avoided`.
 pub data Tie { from: FieldId, to: FieldId, avoided: FieldId, links: List<Link> }
 
-// Each tie starts where the one before it ends, and avoids the field that the next one leads to.
-pub data Conflict { ties: [Tie; 3] }
+pub data Conflict {
+  // The group that's split, and the others that the ties use, by rank.
+  split: Rank,
+  rivals: List<Rank>,
 
-// Returns the groups that the split one conflicts with, by rank.
-pub fn Conflict.rivals(self, split: Rank) -> List<Rank> {
-  var rivals = @ties.flat_map(tie => tie.links.map(link => link.group))
-  rivals.retain(group => group != split)
-  rivals.sort()
-  rivals.dedup()
-  rivals
+  // Each tie starts where the one before it ends, and avoids the field that the next one leads to.
+  ties: [Tie; 3],
 }
 
-pub fn Conflict.is_valid(self, groups: [Group]) -> Bool {
+// Whether there's no way to place the fields that keeps the split group and all its rivals whole.
+pub spec fn Conflict.is_real(self, record: Record) -> Bool {
+  every offsets: [Int] {
+    not (record.can_have(offsets) and @is_whole_at(record, offsets))
+  }
+}
+
+spec fn Conflict.is_whole_at(self, record: Record, offsets: [Int]) -> Bool {
+  every rank, group in record.groups {
+    if rank == @split or any rival in @rivals { rival == rank } { group.is_whole_at(offsets) }
+  }
+}
+
+pub fn Conflict.is_valid(self, record: Record) -> Bool {
+  claim if result { @is_real(record) }
+
+  is_valid = @is_triangle() and @ties.all(tie => @is_valid_tie(record, tie))
+  prove every offsets: [Int] {
+    if is_valid and record.can_have(offsets) { not @is_whole_at(record, offsets) }
+  } by {
+    no_field_fits_between(self, record, offsets)
+  }
+
+  is_valid
+}
+
+fn Conflict.is_triangle(self) -> Bool {
   (a, b, c) = (@ties[0].from, @ties[1].from, @ties[2].from)
   a != b
     and b != c
     and c != a
-    and @ties[0].joins(groups, a, b, avoided: c)
-    and @ties[1].joins(groups, b, c, avoided: a)
-    and @ties[2].joins(groups, c, a, avoided: b)
+    and @ties[0].to == b
+    and @ties[0].avoided == c
+    and @ties[1].to == c
+    and @ties[1].avoided == a
+    and @ties[2].to == a
+    and @ties[2].avoided == b
 }
 
-fn Tie.joins(self, groups: [Group], from: FieldId, to: FieldId, avoided: FieldId) -> Bool {
-  var reached = from
-  for link in @links {
-    group = groups.get(link.group) else return false
-    if not group.has(reached) or not group.has(link.field) or group.has(avoided) { return false }
-    reached = link.field
+fn Conflict.is_valid_tie(self, record: Record, tie: Tie) -> Bool {
+  claim if result { @holds(record, tie) }
+
+  for step, link in tie.links {
+    group = record.groups.get(link.group) else return false
+    if not @names(link.group) or link.field >= record.fields.size { return false }
+    if not group.has(tie.reached(step)) or not group.has(link.field) or group.has(tie.avoided) {
+      return false
+    }
   }
 
-  reached == to and @to == to and @avoided == avoided
+  tie.from < record.fields.size and tie.reached(tie.links.size) == tie.to
+}
+
+fn Conflict.names(self, group: Rank) -> Bool {
+  claim if result { group == @split or @rivals.has(group) }
+
+  group == @split or @rivals.get(@rivals.partition_point(rival => rival < group)) == group
+}
+
+// Returns the field that the first few links lead to.
+fn Tie.reached(self, link_count: Size) -> FieldId {
+  require link_count <= @links.size
+
+  if link_count == 0 { @from } else { @links[link_count - 1].field }
+}
+
+spec fn Conflict.holds(self, record: Record, tie: Tie) -> Bool {
+  tie.from < record.fields.size
+    and tie.reached(tie.links.size) == tie.to
+    and every step, link in tie.links {
+      link.group < record.groups.size
+        and link.field < record.fields.size
+        and (link.group == @split or @rivals.has(link.group))
+        and record.groups[link.group].members.has(tie.reached(step))
+        and record.groups[link.group].members.has(link.field)
+        and not record.groups[link.group].members.has(tie.avoided)
+    }
+}
+
+proof fn no_field_fits_between(conflict: Conflict, record: Record, offsets: [Int]) {
+  require conflict.is_triangle(), record.can_have(offsets)
+  require every tie in conflict.ties { conflict.holds(record, tie) }
+  claim not conflict.is_whole_at(record, offsets)
+
+  if conflict.is_whole_at(record, offsets) {
+    stays_on_one_side(conflict, conflict.ties[0], record, offsets, conflict.ties[0].links.size)
+    stays_on_one_side(conflict, conflict.ties[1], record, offsets, conflict.ties[1].links.size)
+    stays_on_one_side(conflict, conflict.ties[2], record, offsets, conflict.ties[2].links.size)
+  }
+}
+
+// A tie of whole groups never gets past the field that it avoids.
+proof fn stays_on_one_side(
+  conflict: Conflict,
+  tie: Tie,
+  record: Record,
+  offsets: [Int],
+  link_count: Size,
+) {
+  require conflict.holds(record, tie),
+    record.can_have(offsets),
+    conflict.is_whole_at(record, offsets)
+  require link_count <= tie.links.size, tie.avoided < offsets.size
+  claim tie.reached(link_count) < offsets.size
+  claim (offsets[tie.from] < offsets[tie.avoided])
+    == (offsets[tie.reached(link_count)] < offsets[tie.avoided])
+
+  if link_count > 0 {
+    stays_on_one_side(conflict, tie, record, offsets, link_count - 1)
+    prove record.groups[tie.links[link_count - 1].group].is_whole_at(offsets)
+  }
 }

@@ -33,12 +33,13 @@ pub fn find_evidence(
   }
 
   fields = miniature.positions.map(position => layout.order[position])
-  Web { ranks: rivals.list() + [split], cells_of, groups_of, fields }.find_conflict()
+  web = Web { ranks: rivals.list() + [split], cells_of, groups_of, fields }
+  Conflict { split, rivals, ties: web.find_ties() }
 }
 
 // This can try every three cells, but it starts with those that are in the fewest groups. When the
 // set has no group to spare, three of the first few will do, however large it is.
-fn Web.find_conflict(self) -> Conflict {
+fn Web.find_ties(self) -> [Tie; 3] {
   var cells = List.filled_by(@fields.size, cell => Cell(cell))
   cells.retain(cell => not @groups_of[cell].is_empty())
   cells.sort_by(cell => (@groups_of[cell].size, @fields[cell]))
@@ -46,7 +47,7 @@ fn Web.find_conflict(self) -> Conflict {
   for c in 2..cells.size {
     for b in 1..c {
       for a in 0..b {
-        if @conflict_at(cells[a], cells[b], cells[c]) is some(conflict) { return conflict }
+        if @ties_of(cells[a], cells[b], cells[c]) is some(ties) { return ties }
       }
     }
   }
@@ -54,10 +55,8 @@ fn Web.find_conflict(self) -> Conflict {
   panic("groups that have no order have an asteroidal triple")
 }
 
-fn Web.conflict_at(self, a: Cell, b: Cell, c: Cell) -> Conflict? {
-  Conflict {
-    ties: [try @tie(a, b, avoided: c), try @tie(b, c, avoided: a), try @tie(c, a, avoided: b)],
-  }
+fn Web.ties_of(self, a: Cell, b: Cell, c: Cell) -> [Tie; 3]? {
+  [try @tie(a, b, avoided: c), try @tie(b, c, avoided: a), try @tie(c, a, avoided: b)]
 }
 
 // How a search reached a cell.

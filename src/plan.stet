@@ -22,6 +22,15 @@ pub data Plan {
 }
 
 pub fn plan(record: Record) -> Plan {
+  claim result.layout.holds(record.fields)
+  claim result.outcomes.size == record.groups.size
+  claim every rank, group in record.groups {
+    result.layout.is_covered(group.members, result.outcomes[rank].ranges)
+  }
+
+  // This one holds because every plan is checked before it's returned.
+  claim every rank in 0..record.groups.size { is_whole_or_ruled_out(record, result.outcomes, rank) }
+
   var orderings = Orderings(record.fields.size), is_kept = List<Bool>()
   for group in record.groups {
     is_kept.push(orderings.keep_together(group.members))
@@ -33,23 +42,37 @@ pub fn plan(record: Record) -> Plan {
   is_smallest = arrangement.is_best or layout.size - record.field_bytes() < layout.align
   outcomes = outcomes_in(layout, record, is_kept)
   for rank in 0..outcomes.size {
-    if not is_justified(record, outcomes, Rank(rank)) {
-      panic("a group is split only by a conflict")
-    }
+    if not is_justified(record, outcomes, rank) { panic("a group is split only by a conflict") }
   }
 
   Plan { layout, outcomes, is_smallest }
 }
 
-// Whether the group is whole, or else is shown to conflict with whole groups of higher rank. This
-// runs on every plan, so that a bug in the tree or the searches can't split a group needlessly.
-fn is_justified(record: Record, outcomes: [Outcome], rank: Rank) -> Bool {
+// Whether the group is whole, or else can't be whole alongside whole groups of higher rank.
+spec fn is_whole_or_ruled_out(record: Record, outcomes: [Outcome], rank: Int) -> Bool {
+  0 <= rank < outcomes.size and match outcomes[rank].conflict {
+    none => outcomes[rank].ranges.size == 1
+    some(conflict) => conflict.split == rank
+      and conflict.is_real(record)
+      and every rival in conflict.rivals { rival < rank and outcomes[rival].ranges.size == 1 }
+  }
+}
+
+// This runs on every plan, so that a bug in the tree or the searches can't split a group
+// needlessly.
+fn is_justified(record: Record, outcomes: [Outcome], rank: Int) -> Bool {
+  claim if result { is_whole_or_ruled_out(record, outcomes, rank) }
+
   conflict = outcomes[rank].conflict else return outcomes[rank].ranges.size == 1
-  conflict.is_valid(record.groups)
-    and conflict.rivals(rank).all(rival => rival < rank and outcomes[rival].ranges.size == 1)
+  conflict.split == rank
+    and conflict.is_valid(record)
+    and conflict.rivals.all(rival => rival < rank and outcomes[rival].ranges.size == 1)
 }
 
 fn outcomes_in(layout: Layout, record: Record, is_kept: [Bool]) -> List<Outcome> {
+  claim result.size == record.groups.size
+  claim every rank, group in record.groups { layout.is_covered(group.members, result[rank].ranges) }
+
   runs = record.groups.map(group => layout.runs(group.members))
   kept_runs =
     List.filled_by(runs.size, rank => if is_kept[rank] { some(runs[rank][0]) } else { none })

@@ -70,7 +70,7 @@ test "a conflicting set has only kept groups of higher rank, and needs each one"
   for rank, outcome in outcomes {
     expect (outcome.conflict is none) == (outcome.ranges.size == 1)
     conflict = outcome.conflict else continue
-    rivals = conflict.rivals(Rank(rank))
+    rivals = conflict.rivals
     expect rivals.all(rival => rival < rank and outcomes[rival].ranges.size == 1)
     sets = rivals.map(rival => record.groups[rival].members) + [record.groups[rank].members]
     expect not has_order(field_count, sets)
@@ -86,7 +86,7 @@ fn last_rivals(field_count: Int, sets: [List<Int>]) -> List<Rank> {
   groups = sets.map(set => Group { name: "g", members: set.map(id => FieldId(id)).sorted() })
   outcomes = plan(Record { fields, groups }).outcomes
   expect outcomes.count(outcome => outcome.conflict is not none) == 1
-  outcomes[sets.size - 1].conflict?.rivals(Rank(sets.size - 1)) else []
+  outcomes[sets.size - 1].conflict?.rivals else []
 }
 
 fn numbers(from: Int, to: Int) -> List<Int> { List.filled_by(to - from, i => from + i) }
@@ -121,7 +121,9 @@ test "a split without a good reason is caught" {
 
   var unexplained = copy good, outranking = copy good, blaming_a_split = copy good
   unexplained[2].conflict = none
-  outranking[1].conflict = good[2].conflict
+  outranking[1].conflict =
+    good[2].conflict.map(conflict => Conflict { ..conflict, split: 1, rivals: [0, 2] })
+  outranking[2].ranges = good[1].ranges
   blaming_a_split[0].ranges = good[2].ranges
   expect not is_justified(record, unexplained, 2)
   expect not is_justified(record, outranking, 1)

@@ -14,8 +14,8 @@ pub type Alignment = Int where 1 <= it <= max_bytes and it.is_power_of_two()
 
 pub data Field { name: Text, size: FieldSize, align: Alignment }
 
-// The members are in ascending order, without repeats, and there's at least one.
 pub data Group { name: Text, members: List<FieldId> }
+  where every i in 1..members.size { members[i - 1] < members[i] }
 
 pub data Record { fields: List<Field>, groups: List<Group> }
 
@@ -23,5 +23,27 @@ pub data Record { fields: List<Field>, groups: List<Group> }
 pub fn Record.field_bytes(self) -> Int { @fields.sum(field => field.size) }
 
 pub fn Group.has(self, field: FieldId) -> Bool {
+  claim result == @members.has(field)
+
   @members.get(@members.partition_point(member => member < field)) == field
+}
+
+// Whether `offsets` gives each field a different offset, as any layout of the record would.
+pub spec fn Record.can_have(self, offsets: [Int]) -> Bool {
+  offsets.size == @fields.size and every one, offset in offsets {
+    every other in 0..one { offsets[other] != offset }
+  }
+}
+
+// Whether no other field lies between two of the group's, when the fields have these offsets.
+pub spec fn Group.is_whole_at(self, offsets: [Int]) -> Bool {
+  every low in @members {
+    every high in @members {
+      every id, offset in offsets {
+        if low < offsets.size and high < offsets.size and offsets[low] < offset < offsets[high] {
+          any member in @members { member == id }
+        }
+      }
+    }
+  }
 }

@@ -2,7 +2,7 @@
 import ./conflict { Conflict }
 import ./layout { ByteRange, Layout }
 import ./plan { Plan }
-import ./record { Group, Rank, Record }
+import ./record { Group, Record }
 
 pub fn render(record: Record, plan: Plan) -> Text {
   layout = plan.layout
@@ -15,7 +15,7 @@ pub fn render(record: Record, plan: Plan) -> Text {
   if not record.groups.is_empty() { out.add("\n") }
   for rank, outcome in plan.outcomes {
     add_group(edit out, record, record.groups[rank], outcome.ranges)
-    if outcome.conflict is some(conflict) { add_conflict(edit out, record, Rank(rank), conflict) }
+    if outcome.conflict is some(conflict) { add_conflict(edit out, record, conflict) }
   }
 
   out
@@ -59,8 +59,8 @@ fn add_group(edit out: Text, record: Record, group: Group, ranges: [ByteRange]) 
   out.add("\n")
 }
 
-fn add_conflict(edit out: Text, record: Record, split: Rank, conflict: Conflict) {
-  rivals = conflict.rivals(split).map(rival => record.groups[rival].name[..])
+fn add_conflict(edit out: Text, record: Record, conflict: Conflict) {
+  rivals = conflict.rivals.map(rival => record.groups[rival].name[..])
   out.add("  conflicts with {listed(rivals, "and")}\n")
 
   fields = conflict.ties.map(tie => record.fields[tie.avoided].name[..])
