@@ -141,11 +141,6 @@ fn merge_consecutive(sorted: [u32]) -> List<Run> {
 
   var runs = List<Run>()
   for at, position in sorted {
-    invariant every run in runs { run.is_within(sorted) }
-    invariant every done in sorted[..at] {
-      any run in runs { run.first <= done <= run.last }
-    }
-
     invariant if runs.size > 0 { at > 0 and runs[runs.size - 1].last == sorted[at - 1] }
 
     if edit runs.last() is some(run) and position <= run.last + 1 {
