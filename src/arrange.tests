@@ -77,3 +77,20 @@ test "a few fields are arranged exactly, even at the alignment of a page" {
   Arrangement { order, is_best } = arrange(orderings.tree, fields)
   expect is_best and end_of(fields, order) == 4096 + 4096
 }
+
+test "up to 14 fields with alignments up to a cache line are always arranged exactly" (seed: u64) {
+  var rng = random.new(seed), orderings = Orderings(14)
+  fields = random_fields(edit rng, 14, 64)
+  expect orderings.keep_together(List.filled_by(2 + rng.below(12), id => u32(id)))
+  expect arrange(orderings.tree, fields).is_best
+}
+
+test "an order isn't called the best if some starts were skipped" {
+  // The small fields can fill 128 different gaps before the one that starts a page.
+  var fields = List.filled_by(8, id => Field { name: "f", size: FieldSize(1 << id), align: 1 })
+  fields[7].align = 4096
+  fields.push(Field { name: "outside", size: 1, align: 1 })
+  var orderings = Orderings(9)
+  expect orderings.keep_together(List.filled_by(8, id => u32(id)))
+  expect not arrange(orderings.tree, fields).is_best
+}

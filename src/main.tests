@@ -43,10 +43,10 @@ test "a split group is shown with its ranges and what it conflicts with" with sc
     group bc: whole, bytes 4..12
     group ac: split, bytes 0..4 8..12
       conflicts with ab and bc
-      one of c, a and b must lie between the other two, but there
-        c would split ab
-        a would split bc
-        b would split ac
+      one of c, a and b must lie between the other two, but
+        c in the middle would split ab
+        a in the middle would split bc
+        b in the middle would split ac
 
     """
   with_tool(() => {
@@ -59,6 +59,8 @@ test "a mistake in the record exits with 1, and one in the command with 2" with 
   with_tool(() => {
     expect run_command("", input: "field a 1 1\ngroup g b")
       == CommandResult { exit_code: 1, stderr: "fieldgroups: line 2: there's no field named 'b'\n" }
+    expect run_command("")
+      == CommandResult { exit_code: 1, stderr: "fieldgroups: the record has no fields\n" }
     expect run_command("x")
       == CommandResult { exit_code: 2, stderr: "fieldgroups: \"x\": no such file or folder\n" }
     expect run_command("pair pair").exit_code == 2

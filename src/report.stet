@@ -64,10 +64,12 @@ fn add_conflict(edit out: Text, record: Record, conflict: Conflict) {
   out.add("  conflicts with {listed(rivals, "and")}\n")
 
   fields = conflict.ties.map(tie => record.fields[tie.avoided].name[..])
-  out.add("  one of {listed(fields, "and")} must lie between the other two, but there\n")
+  out.add("  one of {listed(fields, "and")} must lie between the other two, but\n")
   for tie in conflict.ties {
     groups = tie.links.map(link => record.groups[link.group].name[..])
-    out.add("    {record.fields[tie.avoided].name} would split {listed(groups, "or")}\n")
+    out.add(
+      "    {record.fields[tie.avoided].name} in the middle would split {listed(groups, "or")}\n"
+    )
   }
 }
 

@@ -1,0 +1,26 @@
+import ./parse { parse }
+import ./plan { plan }
+
+test "padding is shown between fields, at the end and within a group's ranges" {
+  record = parse("field a 1 1\nfield b 5 4\nfield c 1 4\ngroup g a b\ngroup h b c")
+  expect render(record, Plan { ..plan(record), is_smallest: false }) == """
+    size 12, alignment 4, padding 5 (less may be possible)
+
+    offset    size   align  field
+         0       1       4  c
+         1       3          (padding)
+         4       5       4  b
+         9       1       1  a
+        10       2          (padding)
+
+    group g: whole, bytes 4..10
+    group h: whole, bytes 0..9, including 3 of padding
+
+    """
+}
+
+test listed {
+  ["a"], "or"            => "a"
+  ["a", "b"], "or"       => "a or b"
+  ["a", "b", "c"], "and" => "a, b and c"
+}
