@@ -1,0 +1,70 @@
+#!/usr/bin/env python3
+"""Runs the built program on large records of awkward shapes, and checks what it prints."""
+import bisect
+import os
+import random
+import re
+import subprocess
+
+rng = random.Random(1)
+
+
+def check(title, count, groups, split_count=None, rival_count=None):
+    fields = [(rng.randint(1, 24), rng.choice([1, 2, 4, 8])) for _ in range(count)]
+    lines = [f"field f{id} {size} {align}" for id, (size, align) in enumerate(fields)]
+    rng.shuffle(lines)
+    for rank, members in enumerate(groups):
+        lines.append(f"group g{rank} " + " ".join(f"f{id}" for id in members))
+
+    # Each of these takes a second or two. Work that had become quadratic would take far longer.
+    report = subprocess.run(
+        [os.environ["PROGRAM"]], input="\n".join(lines), stdout=subprocess.PIPE, text=True,
+        check=True, timeout=60,
+    ).stdout
+
+    rows = re.findall(r"^ *(\d+) +\d+ +\d+  f(\d+)$", report, re.M)
+    order = [int(id) for _, id in rows]
+    assert sorted(order) == list(range(count)), title
+    starts, ends = [int(offset) for offset, _ in rows], []
+    for start, id in zip(starts, order):
+        assert start % fields[id][1] == 0 and (not ends or ends[-1] <= start), title
+        ends.append(start + fields[id][0])
+    size = int(re.match(r"size (\d+), alignment 8,", report)[1])
+    assert size % 8 == 0 and size - 8 < ends[-1] <= size, title
+
+    outcomes = re.findall(r"^group g\d+: (\w+), bytes([ \d.]+).*\n(  conflicts.*)?", report, re.M)
+    assert len(outcomes) == len(groups), title
+    whole = set()
+    for rank, (verdict, ranges, conflict) in enumerate(outcomes):
+        covered = []
+        for text in ranges.split():
+            start, end = map(int, text.split(".."))
+            first, after = bisect.bisect_right(ends, start), bisect.bisect_left(starts, end)
+            assert starts[first] == start and ends[after - 1] == end, title
+            covered += order[first:after]
+        assert sorted(covered) == sorted(groups[rank]), title
+        assert (verdict == "whole") == (len(ranges.split()) == 1) == (not conflict), title
+
+        rivals = {int(rival) for rival in re.findall(r"g(\d+)", conflict)}
+        assert rivals <= whole, title
+        if verdict == "whole":
+            whole.add(rank)
+        elif rival_count is not None:
+            assert len(rivals) == rival_count, title
+    assert split_count in (None, len(groups) - len(whole)), title
+
+
+def random_groups(count, group_count, size):
+    return [rng.sample(range(count), size) for _ in range(group_count)]
+
+
+n = 100_000
+ring = [[id, (id + 1) % n] for id in range(n)]
+rng.shuffle(ring)
+check("one conflict that takes every group", n, ring, split_count=1, rival_count=n - 1)
+check("random groups", n, random_groups(n, n, 4))
+check("every group has one field", n, [[0, id] for id in range(1, n)], n - 3, 2)
+check("huge rivals", n, [range(n // 2), range(n // 4, n)] + random_groups(n, n, 2))
+check("deep nesting", 2000, [range(size) for size in range(2, 2001)] + random_groups(2000, 20_000, 3))
+windows = [range(first, first + 300) for first in range(4700)]
+check("long conflicts in a crowd", 5000, windows + [[0, 4998]] * 2000, split_count=2000)
