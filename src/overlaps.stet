@@ -92,18 +92,17 @@ fn Overlaps.next_probe(edit self) -> Probe? {
 }
 
 // A run overlaps a group just if it crosses one of the group's edges, and either starts after the
-// group's first field or ends before its last.
+// group's first field or ends before its last. Each stretch between two edges has its own probes,
+// for the runs that start or end there, so that the first groups to be found differ the most.
 fn Overlaps.add_probes(edit self, runs: [Run], roles: [Role; 2]) {
   (first, last) = (Int(runs[0].first), Int(runs[runs.size - 1].last))
+  var start = first
   for run in runs {
-    for cut in [Int(run.first), Int(run.last) + 1] {
-      @add_probe(Probe { side: 0, from: first + 1, cut, role: roles[0] })
-      @add_probe(Probe {
-        side: 1,
-        from: @position_count - last,
-        cut: @position_count - cut,
-        role: roles[1],
-      })
+    for end in [Int(run.first), Int(run.last) + 1] {
+      @add_probe(Probe { side: 0, from: max(start, first + 1), cut: end, role: roles[0] })
+      from = @position_count - min(end, last)
+      @add_probe(Probe { side: 1, from, cut: @position_count - start, role: roles[1] })
+      start = end
     }
   }
 }
