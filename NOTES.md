@@ -12,3 +12,12 @@
 4. The conflicting set of a split group names only higher-ranked groups that were kept. They really do rule it out, and wouldn't if any one of them were dropped.
 5. Saving padding never splits a group, and a size that's called the least possible is.
 6. If the order that I listed already keeps the same groups whole, I never get a larger record than that.
+
+## Other rules
+- The listed order is kept as it is, unless another is smaller or keeps another group whole.
+- The record starts at a multiple of its largest alignment, and its size is rounded up to one, as in C.
+- A size is at least 1 and needn't be a multiple of the alignment, which is a power of two. There are no bit fields.
+- A record is refused if it has no fields, or if its size could exceed 2^56 bytes with the most padding before every field.
+- A name is any word without `#` or control characters. No two fields share a name, and no two groups do, but a field and a group may.
+- A group may name a field that's declared below it. It's refused if it's empty or names a field twice.
+- Nothing is done to give a split group fewer ranges.
