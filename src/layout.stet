@@ -44,6 +44,20 @@ pub spec fn Layout.holds(self, fields: [Field]) -> Bool {
   }
 }
 
+// Whether the alignment is the largest of the fields', and the size is a multiple of it.
+pub spec fn Layout.is_aligned_for(self, fields: [Field]) -> Bool {
+  (every field in fields { field.align <= @align })
+    and (fields.size == 0 or any field in fields { field.align == @align })
+    and @size % @align == 0
+}
+
+// In an array that starts at a multiple of the record's alignment, no field is ever misaligned.
+pub proof fn suits_an_array(layout: Layout, fields: [Field], base: Size, index: Size, id: Size) {
+  require layout.holds(fields), layout.is_aligned_for(fields)
+  require base % layout.align == 0, id < fields.size
+  claim (base + index * layout.size + layout.bytes[id].start) % fields[id].align == 0
+}
+
 // Whether the ranges contain all of these fields, and no byte of any other.
 pub spec fn Layout.is_covered(self, members: [FieldId], ranges: [ByteRange]) -> Bool {
   (every id in members {
@@ -65,7 +79,7 @@ spec fn ByteRange.is_apart_from(self, other: ByteRange) -> Bool {
 
 // Places each field in turn at the first offset that suits it. The order has to name each once.
 pub fn Layout.new(fields: [Field], order: [FieldId]) -> Layout {
-  claim result.holds(fields)
+  claim result.holds(fields) and result.is_aligned_for(fields)
 
   positions = positions_in(order, fields.size)
   var bytes = List.filled(fields.size, ByteRange { start: 0, end: 0 })
@@ -85,6 +99,16 @@ pub fn Layout.new(fields: [Field], order: [FieldId]) -> Layout {
       every other in 0..fields.size {
         if positions[one] < positions[other] < position { bytes[one].end <= bytes[other].start }
       }
+    }
+
+    invariant every one in 0..fields.size {
+      if positions[one] < position { fields[one].align <= align }
+    }
+
+    invariant if position == 0 {
+      align == 1
+    } else {
+      any one in fields { one.align == align }
     }
 
     field = fields[id]

@@ -22,7 +22,7 @@ pub data Plan {
 }
 
 pub fn plan(record: Record) -> Plan {
-  claim result.layout.holds(record.fields)
+  claim result.layout.holds(record.fields) and result.layout.is_aligned_for(record.fields)
   claim result.outcomes.size == record.groups.size
   claim every rank, group in record.groups {
     result.layout.is_covered(group.members, result.outcomes[rank].ranges)
