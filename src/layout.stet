@@ -69,6 +69,23 @@ pub spec fn Layout.is_covered(self, members: [FieldId], ranges: [ByteRange]) -> 
     }
 }
 
+// Whether each range starts with one of these fields and ends with one, and the ranges ascend with
+// another field between each two. If they cover the fields, no fewer or shorter ranges would.
+pub spec fn Layout.is_fitted(self, members: [FieldId], ranges: [ByteRange]) -> Bool {
+  (every range in ranges {
+    0 <= range.start < range.end <= @size
+      and (any id in members { id < @bytes.size and @bytes[id].start == range.start })
+      and (any id in members { id < @bytes.size and @bytes[id].end == range.end })
+  })
+    and every later in 0..ranges.size {
+      every earlier in 0..later { @has_field_between(ranges[earlier], ranges[later]) }
+    }
+}
+
+spec fn Layout.has_field_between(self, earlier: ByteRange, later: ByteRange) -> Bool {
+  any field in @bytes { earlier.end <= field.start < field.end <= later.start }
+}
+
 spec fn ByteRange.contains(self, other: ByteRange) -> Bool {
   @start <= other.start and other.end <= @end
 }
@@ -151,6 +168,8 @@ pub fn Layout.runs(self, members: [FieldId]) -> List<Run> {
     every position in run.first..=run.last { members.has(@order[position]) }
   }
 
+  claim are_separate(result)
+
   var positions = members.map(id => @positions[id])
   positions.sort()
   merge_consecutive(positions)
@@ -163,9 +182,12 @@ fn merge_consecutive(sorted: [u32]) -> List<Run> {
     any run in result { run.first <= position <= run.last }
   }
 
+  claim are_separate(result)
+
   var runs = List<Run>()
   for at, position in sorted {
     invariant if runs.size > 0 { at > 0 and runs[runs.size - 1].last == sorted[at - 1] }
+    invariant are_separate(runs)
 
     if edit runs.last() is some(run) and position <= run.last + 1 {
       run.last = position
@@ -177,6 +199,13 @@ fn merge_consecutive(sorted: [u32]) -> List<Run> {
   runs
 }
 
+// Whether the runs ascend, with a position between each two.
+spec fn are_separate(runs: [Run]) -> Bool {
+  every later in 0..runs.size {
+    every earlier in 0..later { runs[earlier].last + 1 < runs[later].first }
+  }
+}
+
 spec fn Run.is_within(self, positions: [u32]) -> Bool {
   @first <= @last and every position: u32 {
     if @first <= position <= @last { positions.has(position) }
@@ -186,9 +215,21 @@ spec fn Run.is_within(self, positions: [u32]) -> Bool {
 // Returns a range for each run of these fields. It includes any padding inside the run.
 pub fn Layout.ranges(self, members: [FieldId]) -> List<ByteRange> {
   claim @is_covered(members, result)
+  claim @is_fitted(members, result)
 
-  @runs(members).map(run => ByteRange {
+  runs = @runs(members)
+  ranges = runs.map(run => ByteRange {
     start: @bytes[@order[run.first]].start,
     end: @bytes[@order[run.last]].end,
   })
+
+  // The field just after a run lies between it and any later one.
+  prove every later in 0..runs.size {
+    every earlier in 0..later {
+      next = @bytes[@order[runs[earlier].last + 1]]
+      ranges[earlier].end <= next.start and next.end <= ranges[later].start
+    }
+  }
+
+  ranges
 }

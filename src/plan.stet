@@ -26,6 +26,7 @@ pub fn plan(record: Record) -> Plan {
   claim result.outcomes.size == record.groups.size
   claim every rank, group in record.groups {
     result.layout.is_covered(group.members, result.outcomes[rank].ranges)
+      and result.layout.is_fitted(group.members, result.outcomes[rank].ranges)
   }
 
   // This one holds because every plan is checked before it's returned.
@@ -72,6 +73,7 @@ fn is_justified(record: Record, outcomes: [Outcome], rank: Int) -> Bool {
 fn outcomes_in(layout: Layout, record: Record, is_kept: [Bool]) -> List<Outcome> {
   claim result.size == record.groups.size
   claim every rank, group in record.groups { layout.is_covered(group.members, result[rank].ranges) }
+  claim every rank, group in record.groups { layout.is_fitted(group.members, result[rank].ranges) }
 
   runs = record.groups.map(group => layout.runs(group.members))
   kept_runs =
