@@ -1,5 +1,5 @@
 // Turns an order of the fields into offsets, and finds the byte ranges that a group occupies.
-import ./record { Alignment, Field, FieldId }
+import ./record { Alignment, Field, FieldId, packed_end, packed_size }
 
 // The bytes from `start` up to, but not including, `end`.
 pub data ByteRange { start: Int, end: Int }
@@ -47,7 +47,7 @@ pub spec fn Layout.holds(self, fields: [Field]) -> Bool {
 // Whether the alignment is the largest of the fields', and the size is a multiple of it.
 pub spec fn Layout.is_aligned_for(self, fields: [Field]) -> Bool {
   (every field in fields { field.align <= @align })
-    and (fields.size == 0 or any field in fields { field.align == @align })
+    and (@align == 1 or any field in fields { field.align == @align })
     and @size % @align == 0
 }
 
@@ -97,12 +97,15 @@ spec fn ByteRange.is_apart_from(self, other: ByteRange) -> Bool {
 // Places each field in turn at the first offset that suits it. The order has to name each once.
 pub fn Layout.new(fields: [Field], order: [FieldId]) -> Layout {
   claim result.holds(fields) and result.is_aligned_for(fields)
+  claim result.order == order
+  claim result.size == packed_size(order.map(id => fields[id]), result.align)
 
   positions = positions_in(order, fields.size)
   var bytes = List.filled(fields.size, ByteRange { start: 0, end: 0 })
   var end = 0, align: Alignment = 1
   for position, id in order {
     invariant bytes.size == fields.size and 0 <= end
+    invariant end == packed_end(order[..position].map(one => fields[one]))
     invariant every one in 0..fields.size {
       if positions[one] < position {
         0 <= bytes[one].start
@@ -130,9 +133,15 @@ pub fn Layout.new(fields: [Field], order: [FieldId]) -> Layout {
 
     field = fields[id]
     start = end.round_up(field.align)
+    prove start == end.ceil_div(field.align) * field.align
     end = start + field.size
     bytes[id] = ByteRange { start, end }
     align = max(align, field.align)
+
+    spec placed = order[..position + 1].map(one => fields[one])
+    prove placed[..position] == order[..position].map(one => fields[one])
+    prove placed.last() == field
+    prove end == packed_end(placed)
   }
 
   Layout { order, positions, bytes, size: end.round_up(align), align }

@@ -5,7 +5,7 @@ import ./evidence { find_evidence }
 import ./layout { ByteRange, Layout }
 import ./orderings { Orderings }
 import ./overlaps { Overlaps }
-import ./record { FieldId, Rank, Record }
+import ./record { FieldId, Group, Rank, Record, packed_size }
 import ./rivals { find_rivals }
 
 // What became of a group. It has a conflict just if it was split.
@@ -29,6 +29,10 @@ pub fn plan(record: Record) -> Plan {
       and result.layout.is_fitted(group.members, result.outcomes[rank].ranges)
   }
 
+  claim if is_whole_as_listed(record, result.outcomes) {
+    is_listed_or_smaller(result.layout, record)
+  }
+
   // This one holds because every plan is checked before it's returned.
   claim every rank in 0..record.groups.size { is_whole_or_ruled_out(record, result.outcomes, rank) }
 
@@ -47,6 +51,20 @@ pub fn plan(record: Record) -> Plan {
   }
 
   Plan { layout, outcomes, is_smallest }
+}
+
+// Whether every group that's whole would be in the listed order too.
+spec fn is_whole_as_listed(record: Record, outcomes: [Outcome]) -> Bool {
+  every rank, group in record.groups {
+    if rank < outcomes.size and outcomes[rank].ranges.size == 1 { group.is_whole_as_listed() }
+  }
+}
+
+// Whether the layout is smaller than the listed order's, or else has that order and its size.
+spec fn is_listed_or_smaller(layout: Layout, record: Record) -> Bool {
+  listed_size = packed_size(record.fields, layout.align)
+  layout.size < listed_size
+    or (layout.size == listed_size and every position, id in layout.order { id == position })
 }
 
 // Whether the group is whole, or else can't be whole alongside whole groups of higher rank.
@@ -72,6 +90,7 @@ fn is_justified(record: Record, outcomes: [Outcome], rank: Int) -> Bool {
 
 fn outcomes_in(layout: Layout, record: Record, is_kept: [Bool]) -> List<Outcome> {
   claim result.size == record.groups.size
+  claim every rank, outcome in result { (outcome.conflict is none) == is_kept[rank] }
   claim every rank, group in record.groups { layout.is_covered(group.members, result[rank].ranges) }
   claim every rank, group in record.groups { layout.is_fitted(group.members, result[rank].ranges) }
 
@@ -97,11 +116,37 @@ fn outcomes_in(layout: Layout, record: Record, is_kept: [Bool]) -> List<Outcome>
 
 // Prefers the order that the programmer listed, unless it's larger or splits a kept group.
 fn listed_or(take arranged: Layout, record: Record, is_kept: [Bool]) -> Layout {
+  proved require is_kept.size == record.groups.size
+  proved require arranged.holds(record.fields) and arranged.is_aligned_for(record.fields)
+  claim result.holds(record.fields) and result.is_aligned_for(record.fields)
+  claim if every rank, group in record.groups { not is_kept[rank] or group.is_whole_as_listed() } {
+    is_listed_or_smaller(result, record)
+  }
+
   listed = Layout(record.fields, List.filled_by(record.fields.size, id => FieldId(id)))
+  prove listed.order.map(id => record.fields[id]) == record.fields
+  prove listed.align == arranged.align
+  prove listed.size == packed_size(record.fields, listed.align)
+  prove every position, id in listed.order { id == position }
+  prove every id, position in listed.positions { id == position }
   if listed.size > arranged.size { return arranged }
   for rank, group in record.groups {
+    proof one_run_if_whole_as_listed(listed, group)
     if is_kept[rank] and listed.runs(group.members).size > 1 { return arranged }
   }
 
   listed
+}
+
+proof fn one_run_if_whole_as_listed(listed: Layout, group: Group) {
+  require every position, id in listed.order { id == position }
+  claim if group.is_whole_as_listed() { listed.runs(group.members).size <= 1 }
+
+  runs = listed.runs(group.members)
+  if group.is_whole_as_listed() and runs.size > 1 {
+    prove group.members.has(listed.order[runs[0].last])
+    prove group.members.has(listed.order[runs[1].first])
+    prove runs[0].last + 1 < runs[1].first
+    prove group.members.has(runs[0].last + 1)
+  }
 }

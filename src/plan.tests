@@ -1,5 +1,5 @@
 import random
-import ./brute_force { end_of, has_order, keep_by_rank }
+import ./brute_force { end_of, has_order, is_together, keep_by_rank }
 import ./parse { parse }
 import ./record { Field, Group }
 import ./samples { random_fields, random_record }
@@ -41,6 +41,40 @@ test "the listed order stays, unless another is smaller or keeps another group w
   expect plan(parse(fields + "group g a b")).layout.order == [0, 1, 2]
   expect plan(parse(fields + "group g a c")).layout.order != [0, 1, 2]
   expect plan(parse(fields + "field d 1 1")).layout.size == 12
+}
+
+// Returns the same record, with its fields listed in this order.
+fn relisted(record: Record, order: [FieldId]) -> Record {
+  groups = record.groups.map(group => {
+    members = group.members.map(id => FieldId(order.find(id) else panic("an order has each field")))
+    Group { ..group, members: members.sorted() }
+  })
+
+  Record { fields: order.map(id => record.fields[id]), groups }
+}
+
+test "a good order, with any two neighbors swapped, is only changed for a better one" (seed: u64) {
+  var rng = random.new(seed)
+  field_count = 2 + rng.below(40)
+  drawn = random_record(edit rng, field_count, rng.below(6))
+  var order = copy plan(drawn).layout.order
+  at = rng.below(field_count - 1)
+  order.swap(at, at + 1)
+
+  record = relisted(drawn, order)
+  layout = plan(record).layout
+  listed = List.filled_by(field_count, id => FieldId(id))
+  listed_size = end_of(record.fields, listed).round_up(layout.align)
+  whole = record.groups.filter_map(group => {
+    if layout.ranges(group.members).size == 1 { some(group.members) } else { none }
+  })
+
+  if whole.all(members => is_together(listed, members)) {
+    expect layout.size <= listed_size
+    expect (layout.order == listed) == (layout.size == listed_size)
+  } else {
+    expect layout.order != listed
+  }
 }
 
 test "a record that was packed by hand doesn't grow, though it's too large to search" {

@@ -22,6 +22,28 @@ pub data Record { fields: List<Field>, groups: List<Group> }
 // Returns the record's size without any padding.
 pub fn Record.field_bytes(self) -> Int { @fields.sum(field => field.size) }
 
+// Where the last of these fields ends, if each in turn goes at the first offset that suits it.
+pub spec fn packed_end(fields: [Field]) -> Int {
+  claim result >= 0
+
+  last = fields.last() else return 0
+  packed_end(fields[..fields.size - 1]).ceil_div(last.align) * last.align + last.size
+}
+
+// The size that C would give a record that has these fields, in this order.
+pub spec fn packed_size(fields: [Field], align: Alignment) -> Int {
+  packed_end(fields).ceil_div(align) * align
+}
+
+// Whether no other field is listed between two of the group's.
+pub spec fn Group.is_whole_as_listed(self) -> Bool {
+  every low in @members {
+    every high in @members {
+      every id in low..high { @members.has(id) }
+    }
+  }
+}
+
 pub fn Group.has(self, field: FieldId) -> Bool {
   claim result == @members.has(field)
 
