@@ -1,6 +1,8 @@
 // Turns an order of the fields into offsets, and finds the byte ranges that a group occupies.
 import ./record { Alignment, Field, FieldId, packed_end, packed_size }
 
+part proofs/layout
+
 // The bytes from `start` up to, but not including, `end`.
 pub data ByteRange { start: Int, end: Int }
 
@@ -18,6 +20,7 @@ pub type Layout {
 }
   claim @positions.size == @order.size and @bytes.size == @order.size
   claim are_inverse(@order, @positions)
+  claim @size >= 0
 
   // Each field is inside the record, and ends before any later one starts.
   claim every field in @bytes { 0 <= field.start < field.end <= @size }
@@ -56,6 +59,13 @@ pub proof fn suits_an_array(layout: Layout, fields: [Field], base: Size, index: 
   require layout.holds(fields), layout.is_aligned_for(fields)
   require base % layout.align == 0, id < fields.size
   claim (base + index * layout.size + layout.bytes[id].start) % fields[id].align == 0
+}
+
+// Whether no layout of these fields is smaller, whichever groups it splits.
+pub spec fn Layout.is_least_of_all(self, fields: [Field]) -> Bool {
+  every other: Layout {
+    if other.holds(fields) and other.is_aligned_for(fields) { @size <= other.size }
+  }
 }
 
 // Whether the ranges contain all of these fields, and no byte of any other.

@@ -2,7 +2,7 @@
 import ./arrange { arrange }
 import ./conflict { Conflict }
 import ./evidence { find_evidence }
-import ./layout { ByteRange, Layout }
+import ./layout { ByteRange, Layout, little_padding_is_least }
 import ./orderings { Orderings }
 import ./overlaps { Overlaps }
 import ./record { FieldId, Group, Rank, Record, packed_size }
@@ -29,6 +29,10 @@ pub fn plan(record: Record) -> Plan {
       and result.layout.is_fitted(group.members, result.outcomes[rank].ranges)
   }
 
+  claim if result.layout.size - record.fields.sum(field => field.size) < result.layout.align {
+    result.is_smallest and result.layout.is_least_of_all(record.fields)
+  }
+
   claim if is_whole_as_listed(record, result.outcomes) {
     is_listed_or_smaller(result.layout, record)
   }
@@ -45,6 +49,12 @@ pub fn plan(record: Record) -> Plan {
   arrangement = arrange(orderings.tree, record.fields)
   layout = listed_or(Layout(record.fields, arrangement.order), record, is_kept)
   is_smallest = arrangement.is_best or layout.size - record.field_bytes() < layout.align
+  prove if layout.size - record.fields.sum(field => field.size) < layout.align {
+    layout.is_least_of_all(record.fields)
+  } by {
+    little_padding_is_least(layout, record.fields)
+  }
+
   outcomes = outcomes_in(layout, record, is_kept)
   for rank in 0..outcomes.size {
     if not is_justified(record, outcomes, rank) { panic("a group is split only by a conflict") }
