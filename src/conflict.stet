@@ -33,8 +33,36 @@ spec fn Conflict.is_whole_at(self, record: Record, offsets: [Int]) -> Bool {
   }
 }
 
+// Whether the ties are about three different fields, and each shows that one of those can't lie
+// between the other two without splitting one of the conflict's groups that the tie names.
+pub spec fn Conflict.is_explained(self, record: Record) -> Bool {
+  every index, tie in @ties {
+    (one, other) = (@ties[(index + 1) % 3].avoided, @ties[(index + 2) % 3].avoided)
+    tie.avoided < record.fields.size
+      and tie.avoided != one
+      and (every link in tie.links { link.group == @split or @rivals.has(link.group) })
+      and every offsets: [Int] {
+        if record.can_have(offsets) and lies_between(tie.avoided, one, other, offsets) {
+          not tie.is_whole_at(record, offsets)
+        }
+      }
+  }
+}
+
+spec fn lies_between(middle: FieldId, one: FieldId, other: FieldId, offsets: [Int]) -> Bool {
+  max(middle, max(one, other)) < offsets.size
+    and min(offsets[one], offsets[other]) < offsets[middle] < max(offsets[one], offsets[other])
+}
+
+spec fn Tie.is_whole_at(self, record: Record, offsets: [Int]) -> Bool {
+  every link in @links {
+    link.group >= record.groups.size or record.groups[link.group].is_whole_at(offsets)
+  }
+}
+
 pub fn Conflict.is_valid(self, record: Record) -> Bool {
   claim if result { @is_real(record) }
+  claim if result { @is_explained(record) }
 
   is_valid = @is_triangle() and @ties.all(tie => @is_valid_tie(record, tie))
   prove every offsets: [Int] {
@@ -42,6 +70,8 @@ pub fn Conflict.is_valid(self, record: Record) -> Bool {
   } by {
     no_field_fits_between(self, record, offsets)
   }
+
+  prove if is_valid { @is_explained(record) } by { each_tie_explains(self, record) }
 
   is_valid
 }
@@ -111,6 +141,22 @@ proof fn no_field_fits_between(conflict: Conflict, record: Record, offsets: [Int
   }
 }
 
+proof fn each_tie_explains(conflict: Conflict, record: Record) {
+  require conflict.is_triangle()
+  require every tie in conflict.ties { conflict.holds(record, tie) }
+  claim conflict.is_explained(record)
+
+  prove every tie in conflict.ties {
+    every offsets: [Int] {
+      if record.can_have(offsets) and tie.is_whole_at(record, offsets) {
+        not lies_between(tie.avoided, tie.from, tie.to, offsets)
+      }
+    }
+  } by {
+    stays_on_one_side(conflict, tie, record, offsets, tie.links.size)
+  }
+}
+
 // A tie of whole groups never gets past the field that it avoids.
 proof fn stays_on_one_side(
   conflict: Conflict,
@@ -119,9 +165,7 @@ proof fn stays_on_one_side(
   offsets: [Int],
   link_count: Size,
 ) {
-  require conflict.holds(record, tie),
-    record.can_have(offsets),
-    conflict.is_whole_at(record, offsets)
+  require conflict.holds(record, tie), record.can_have(offsets), tie.is_whole_at(record, offsets)
   require link_count <= tie.links.size, tie.avoided < offsets.size
   claim tie.reached(link_count) < offsets.size
   claim (offsets[tie.from] < offsets[tie.avoided])

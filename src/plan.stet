@@ -83,6 +83,7 @@ spec fn is_whole_or_ruled_out(record: Record, outcomes: [Outcome], rank: Int) ->
     none => outcomes[rank].ranges.size == 1
     some(conflict) => conflict.split == rank
       and conflict.is_real(record)
+      and conflict.is_explained(record)
       and every rival in conflict.rivals { rival < rank and outcomes[rival].ranges.size == 1 }
   }
 }
