@@ -8,6 +8,8 @@ import ./overlaps { Overlaps }
 import ./record { FieldId, Group, Rank, Record, packed_size }
 import ./rivals { find_rivals }
 
+part proofs/plan
+
 // What became of a group. It has a conflict just if it was split.
 pub data Outcome { ranges: List<ByteRange>, conflict: Conflict? }
 
@@ -37,8 +39,11 @@ pub fn plan(record: Record) -> Plan {
     is_listed_or_smaller(result.layout, record)
   }
 
-  // This one holds because every plan is checked before it's returned.
+  // These hold because every plan is checked before it's returned.
   claim every rank in 0..record.groups.size { is_whole_or_ruled_out(record, result.outcomes, rank) }
+  claim every outcome in result.outcomes {
+    if outcome.conflict is none { outcome.ranges.size == 1 } else { outcome.ranges.size > 1 }
+  }
 
   var orderings = Orderings(record.fields.size), is_kept = List<Bool>()
   for group in record.groups {
@@ -58,6 +63,12 @@ pub fn plan(record: Record) -> Plan {
   outcomes = outcomes_in(layout, record, is_kept)
   for rank in 0..outcomes.size {
     if not is_justified(record, outcomes, rank) { panic("a group is split only by a conflict") }
+  }
+
+  prove every rank, outcome in outcomes {
+    if outcome.conflict is not none { outcome.ranges.size > 1 }
+  } by {
+    conflict_means_split(record, layout, outcomes, rank)
   }
 
   Plan { layout, outcomes, is_smallest }
@@ -147,17 +158,4 @@ fn listed_or(take arranged: Layout, record: Record, is_kept: [Bool]) -> Layout {
   }
 
   listed
-}
-
-proof fn one_run_if_whole_as_listed(listed: Layout, group: Group) {
-  require every position, id in listed.order { id == position }
-  claim if group.is_whole_as_listed() { listed.runs(group.members).size <= 1 }
-
-  runs = listed.runs(group.members)
-  if group.is_whole_as_listed() and runs.size > 1 {
-    prove group.members.has(listed.order[runs[0].last])
-    prove group.members.has(listed.order[runs[1].first])
-    prove runs[0].last + 1 < runs[1].first
-    prove group.members.has(runs[0].last + 1)
-  }
 }
