@@ -1,5 +1,6 @@
 import random
 import ./brute_force { end_of, has_order, is_together, keep_by_rank }
+import ./least_size { least_size }
 import ./parse { parse }
 import ./record { Field, Group }
 import ./samples { random_fields, random_record }
@@ -20,6 +21,31 @@ test "a small record agrees with trying every order" (seed: u64) {
   align = record.fields.map(field => field.align).max() else 1
   expect is_smallest
   expect layout.size == orders.map(order => end_of(record.fields, order).round_up(align)).min()
+}
+
+fn whole_sets(record: Record, layout: Layout) -> List<List<FieldId>> {
+  record.groups.map(group => group.members).filter(members => layout.ranges(members).size == 1)
+}
+
+test "8 to 14 fields with alignments up to 64 get the least size, and it's called that" (
+  seed: u64,
+) {
+  var rng = random.new(seed)
+  record = random_record(edit rng, min(8 + rng.below(10), 14), rng.below(9))
+  Plan { layout, is_smallest, .. } = plan(record)
+  expect is_smallest
+  expect layout.size == least_size(record.fields, whole_sets(record, layout))
+}
+
+test "with larger alignments, a size that's called the least is" (seed: u64) {
+  var rng = random.new(seed)
+  field_count = 8 + rng.below(5)
+  drawn = random_record(edit rng, field_count, rng.below(6))
+  largest_align = 1 << (rng.choice([7, 8, 9, 12, 50]) else 0)
+  record = Record { ..drawn, fields: random_fields(edit rng, field_count, largest_align) }
+  Plan { layout, is_smallest, .. } = plan(record)
+  least = least_size(record.fields, whole_sets(record, layout))
+  expect if is_smallest { layout.size == least } else { layout.size >= least }
 }
 
 test "in a larger record, a group is split just when the kept ones above it rule it out" (
@@ -65,11 +91,7 @@ test "a good order, with any two neighbors swapped, is only changed for a better
   layout = plan(record).layout
   listed = List.filled_by(field_count, id => FieldId(id))
   listed_size = end_of(record.fields, listed).round_up(layout.align)
-  whole = record.groups.filter_map(group => {
-    if layout.ranges(group.members).size == 1 { some(group.members) } else { none }
-  })
-
-  if whole.all(members => is_together(listed, members)) {
+  if whole_sets(record, layout).all(members => is_together(listed, members)) {
     expect layout.size <= listed_size
     expect (layout.order == listed) == (layout.size == listed_size)
   } else {
