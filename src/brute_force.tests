@@ -26,10 +26,15 @@ pub fn end_of(fields: [Field], order: [u32]) -> Int {
 
 // Returns sets of the numbers below `count`, each in ascending order. Most are consecutive in one
 // hidden order, since sets that are wholly random conflict before they can build a deep tree.
-pub fn random_sets(edit rng: random.Rng, count: Int, set_count: Int) -> List<List<u32>> {
+pub fn random_sets(
+  edit rng: random.Rng,
+  count: Int,
+  set_count: Int,
+  max_size: Int = Int.max_value(),
+) -> List<List<u32>> {
   var hidden = List.filled_by(count, item => u32(item))
   rng.shuffle(edit hidden)
-  longest = 2 + rng.below(count)
+  longest = min(2 + rng.below(count), max_size)
   List.filled_by(set_count, _ => {
     size = min(2 + rng.below(longest - 1), count)
     start = rng.below(count - size + 1)

@@ -1,9 +1,9 @@
 import random
 import ./brute_force { end_of, has_order, is_together, keep_by_rank }
-import ./least_size { least_size }
+import ./least_size { can_fit, least_size }
 import ./parse { parse }
 import ./record { Field, Group }
-import ./samples { random_fields, random_record }
+import ./samples { ordinary_record, random_fields, random_record }
 
 fn whole_groups(record: Record, layout: Layout) -> List<Bool> {
   record.groups.map(group => layout.ranges(group.members).size == 1)
@@ -46,6 +46,31 @@ test "with larger alignments, a size that's called the least is" (seed: u64) {
   Plan { layout, is_smallest, .. } = plan(record)
   least = least_size(record.fields, whole_sets(record, layout))
   expect if is_smallest { layout.size == least } else { layout.size >= least }
+}
+
+test "an ordinary record of 15 to 80 fields can't be smaller than a size that's called the least" (
+  seed: u64,
+) {
+  var rng = random.new(seed)
+  record = ordinary_record(edit rng, 15 + rng.below(66))
+  Plan { layout, is_smallest, .. } = plan(record)
+  if is_smallest {
+    expect not can_fit(record.fields, whole_sets(record, layout), layout.size - 1)
+  }
+}
+
+// Without this, the test above could pass by seldom checking anything that isn't proved.
+test "most ordinary records are called the least, and many of those have a lot of padding" {
+  var rng = random.new(1), least_count = 0, padded_count = 0
+  for _ in 0..100 {
+    record = ordinary_record(edit rng, 15 + rng.below(66))
+    Plan { layout, is_smallest, .. } = plan(record)
+    if not is_smallest { continue }
+    least_count += 1
+    if layout.size - record.field_bytes() >= layout.align { padded_count += 1 }
+  }
+
+  expect least_count >= 90 and padded_count >= 50
 }
 
 test "in a larger record, a group is split just when the kept ones above it rule it out" (

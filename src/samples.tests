@@ -20,3 +20,20 @@ pub fn random_record(edit rng: random.Rng, field_count: Int, group_count: Int) -
     groups: List.filled_by(group_count, rank => Group { name: "g{rank}", members: sets[rank] }),
   }
 }
+
+// Scalars, short arrays of them and a few over-aligned fields, in groups of up to six fields.
+pub fn ordinary_record(edit rng: random.Rng, field_count: Int) -> Record {
+  kinds = [(1, 1), (1, 1), (2, 2), (4, 4), (4, 4), (8, 8), (8, 8), (3, 1), (12, 4), (16, 8)]
+  over_aligned = [(16, 16), (4, 8), (20, 16)][rng.below(3)]
+  fields = List.filled_by(field_count, id => {
+    (size, align) = if rng.chance(0.1) { over_aligned } else { kinds[rng.below(kinds.size)] }
+    Field { name: "f{id}", size: FieldSize(size), align: Alignment(align) }
+  })
+
+  group_count = rng.below(field_count)
+  sets = random_sets(edit rng, field_count, group_count, max_size: 5)
+  Record {
+    fields,
+    groups: List.filled_by(sets.size, rank => Group { name: "g{rank}", members: sets[rank] }),
+  }
+}
