@@ -3,7 +3,7 @@ import ./brute_force { end_of, has_order, is_together, keep_by_rank }
 import ./least_size { can_fit, least_size }
 import ./parse { parse }
 import ./record { Field, Group }
-import ./samples { ordinary_record, random_fields, random_record }
+import ./samples { jigsaw_record, ordinary_record, random_fields, random_record, relisted }
 
 fn whole_groups(record: Record, layout: Layout) -> List<Bool> {
   record.groups.map(group => layout.ranges(group.members).size == 1)
@@ -73,6 +73,23 @@ test "most ordinary records are called the least, and many of those have a lot o
   expect least_count >= 90 and padded_count >= 50
 }
 
+fn expect_least_only_without_padding(record: Record) {
+  Plan { layout, outcomes, is_smallest } = plan(record)
+  expect outcomes.all(outcome => outcome.ranges.size == 1)
+  expect is_smallest == (layout.size == record.fields.sum(field => field.size))
+}
+
+test "where some order needs no padding, no other size is called the least" (seed: u64) {
+  var rng = random.new(seed)
+  field_count = 15 + rng.below(66)
+  expect_least_only_without_padding(jigsaw_record(edit rng, field_count, 4 << rng.below(8)))
+}
+
+test "that holds in a record so large that its nodes are arranged for fewer starts" {
+  var rng = random.new(1)
+  expect_least_only_without_padding(jigsaw_record(edit rng, 20_000, 64))
+}
+
 test "in a larger record, a group is split just when the kept ones above it rule it out" (
   seed: u64,
 ) {
@@ -92,16 +109,6 @@ test "the listed order stays, unless another is smaller or keeps another group w
   expect plan(parse(fields + "group g a b")).layout.order == [0, 1, 2]
   expect plan(parse(fields + "group g a c")).layout.order != [0, 1, 2]
   expect plan(parse(fields + "field d 1 1")).layout.size == 12
-}
-
-// Returns the same record, with its fields listed in this order.
-fn relisted(record: Record, order: [FieldId]) -> Record {
-  groups = record.groups.map(group => {
-    members = group.members.map(id => FieldId(order.find(id) else panic("an order has each field")))
-    Group { ..group, members: members.sorted() }
-  })
-
-  Record { fields: order.map(id => record.fields[id]), groups }
 }
 
 test "a good order, with any two neighbors swapped, is only changed for a better one" (seed: u64) {

@@ -1,7 +1,7 @@
 // Generated records for the tests.
 import random
 import ./brute_force { random_sets }
-import ./record { Alignment, Field, FieldSize, Group, Record }
+import ./record { Alignment, Field, FieldId, FieldSize, Group, Record }
 
 // Half the fields are scalars or arrays of them. The rest have any size, as over-aligned fields do.
 pub fn random_fields(edit rng: random.Rng, count: Int, largest_align: Int) -> List<Field> {
@@ -36,4 +36,43 @@ pub fn ordinary_record(edit rng: random.Rng, field_count: Int) -> Record {
     fields,
     groups: List.filled_by(sets.size, rank => Group { name: "g{rank}", members: sets[rank] }),
   }
+}
+
+// Returns the same record, with its fields listed in this order.
+pub fn relisted(record: Record, order: [FieldId]) -> Record {
+  var new_ids = List.filled(order.size, FieldId(0))
+  for position, id in order { new_ids[id] = FieldId(position) }
+  groups = record.groups.map(group => {
+    Group { ..group, members: group.members.map(id => new_ids[id]).sorted() }
+  })
+
+  Record { fields: order.map(id => record.fields[id]), groups }
+}
+
+// A record that has a hidden order with no padding, in which every group is whole. Most fields are
+// as strictly aligned as that order allows, so it's hard to find.
+pub fn jigsaw_record(edit rng: random.Rng, field_count: Int, largest_align: Int) -> Record {
+  var offset = 0
+  fields = List.filled_by(field_count, id => {
+    align = if id == 0 or rng.chance(0.8) { offset.gcd(largest_align) } else { 1 }
+    step = if id == field_count - 1 {
+      largest_align
+    } else {
+      1 << rng.below(largest_align.bit_width())
+    }
+
+    size = (offset + 1 + rng.below(20)).round_up(step) - offset
+    offset += size
+    Field { name: "f{id}", size: FieldSize(size), align: Alignment(align) }
+  })
+
+  groups = List.filled_by(rng.below(field_count / 2), rank => {
+    size = min(2 + rng.below(1 << rng.below(7)), field_count)
+    first = rng.below(field_count - size + 1)
+    Group { name: "g{rank}", members: List.filled_by(size, at => FieldId(first + at)) }
+  })
+
+  var order = List.filled_by(field_count, id => FieldId(id))
+  rng.shuffle(edit order)
+  relisted(Record { fields, groups }, order)
 }
