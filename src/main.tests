@@ -55,6 +55,51 @@ test "a split group is shown with its ranges and what it conflicts with" with sc
   })
 }
 
+test "the example in README.md" with scenarios {
+  input = """
+    field is_open   1 1
+    field peer     16 4
+    field sent      8 8
+    field port      2 2
+    field received  8 8
+    field retries   4 4
+
+    group reset     sent received retries   # cleared on reconnect
+    group identity  peer port               # compared in lookups
+    group snapshot  is_open sent            # copied to the monitor
+    group backoff   retries port
+    group billing   received peer
+    """
+  stdout = """
+    size 48, alignment 8, padding 9 (the least possible)
+
+    offset    size   align  field
+         0      16       4  peer
+        16       2       2  port
+        18       2          (padding)
+        20       4       4  retries
+        24       8       8  received
+        32       8       8  sent
+        40       1       1  is_open
+        41       7          (padding)
+
+    group reset: whole, bytes 20..40
+    group identity: whole, bytes 0..18
+    group snapshot: whole, bytes 32..41
+    group backoff: whole, bytes 16..24, including 2 of padding
+    group billing: split, bytes 0..16 24..32
+      conflicts with reset, identity and backoff
+      one of port, sent and peer must lie between the other two, but
+        port in the middle would split reset or billing
+        sent in the middle would split identity
+        peer in the middle would split backoff or reset
+
+    """
+  with_tool(() => {
+    expect run_command("", input: input) == CommandResult { stdout }
+  })
+}
+
 test "a mistake in the record exits with 1, and one in the command with 2" with scenarios {
   with_tool(() => {
     expect run_command("", input: "field a 1 1\ngroup g b")
