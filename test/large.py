@@ -1,12 +1,39 @@
 #!/usr/bin/env python3
 """Runs the built program on large records of awkward shapes, and checks what it prints."""
 import bisect
+import functools
 import os
 import random
 import re
 import subprocess
 
 rng = random.Random(1)
+
+
+def check_reasons(title, report, groups):
+    """Each line's groups have to lead from one of the other two fields to the other, around it."""
+    members = functools.cache(lambda rank: frozenset(groups[rank]))
+    touch = functools.cache(lambda one, other: not members(one).isdisjoint(members(other)))
+    reasons = re.findall(
+        r"^group g(\d+): split.*\n  conflicts with (.*)\n  one of (.*) must lie.*\n((?:    .*\n){3})",
+        report, re.M,
+    )
+    assert len(reasons) == report.count(": split,"), title
+    for split, rivals, fields, lines in reasons:
+        three, blamed = numbers(fields), set()
+        assert len(set(three)) == 3, title
+        for at, line in enumerate(lines.splitlines()):
+            middle, *ranks = numbers(line)
+            assert middle == three[at] and not any(middle in members(rank) for rank in ranks), title
+            one, other = three[at - 2], three[at - 1]
+            assert one in members(ranks[0]) and other in members(ranks[-1]), title
+            assert all(map(touch, ranks, ranks[1:])), title
+            blamed.update(ranks)
+        assert blamed == {int(split), *numbers(rivals)}, title
+
+
+def numbers(text):
+    return [int(digits) for digits in re.findall(r"\d+", text)]
 
 
 def check(title, count, groups, split_count=None, rival_count=None):
@@ -29,20 +56,23 @@ def check(title, count, groups, split_count=None, rival_count=None):
     for start, id in zip(starts, order):
         assert start % fields[id][1] == 0 and (not ends or ends[-1] <= start), title
         ends.append(start + fields[id][0])
-    size = int(re.match(r"size (\d+), alignment 8,", report)[1])
-    assert size % 8 == 0 and size - 8 < ends[-1] <= size, title
+    size, align, padding = numbers(report[:report.index("\n")])
+    assert align == 8 and size % 8 == 0 and size - 8 < ends[-1] <= size, title
+    assert padding == size - sum(field_size for field_size, _ in fields), title
 
-    outcomes = re.findall(r"^group g\d+: (\w+), bytes([ \d.]+).*\n(  conflicts.*)?", report, re.M)
+    outcomes = re.findall(r"^group g\d+: (\w+), bytes([ \d.]+)(.*)\n(  conflicts.*)?", report, re.M)
     assert len(outcomes) == len(groups), title
     whole = set()
-    for rank, (verdict, ranges, conflict) in enumerate(outcomes):
-        covered = []
+    for rank, (verdict, ranges, note, conflict) in enumerate(outcomes):
+        covered, padding = [], -sum(fields[id][0] for id in groups[rank])
         for text in ranges.split():
             start, end = map(int, text.split(".."))
             first, after = bisect.bisect_right(ends, start), bisect.bisect_left(starts, end)
             assert starts[first] == start and ends[after - 1] == end, title
             covered += order[first:after]
+            padding += end - start
         assert sorted(covered) == sorted(groups[rank]), title
+        assert note == (f", including {padding} of padding" if padding else ""), title
         assert (verdict == "whole") == (len(ranges.split()) == 1) == (not conflict), title
 
         rivals = {int(rival) for rival in re.findall(r"g(\d+)", conflict)}
@@ -52,6 +82,7 @@ def check(title, count, groups, split_count=None, rival_count=None):
         elif rival_count is not None:
             assert len(rivals) == rival_count, title
     assert split_count in (None, len(groups) - len(whole)), title
+    check_reasons(title, report, groups)
 
 
 def random_groups(count, group_count, size):
