@@ -1,5 +1,6 @@
 import random
 import ./brute_force { end_of, keep_by_rank, random_sets }
+import ./least_size { least_end }
 import ./orderings { Orderings }
 import ./record { FieldSize }
 import ./samples { random_fields }
@@ -81,8 +82,19 @@ test "a few fields are arranged exactly, even at the alignment of a page" {
 test "up to 14 fields with alignments up to a cache line are always arranged exactly" (seed: u64) {
   var rng = random.new(seed), orderings = Orderings(14)
   fields = random_fields(edit rng, 14, 64)
-  expect orderings.keep_together(List.filled_by(2 + rng.below(12), id => u32(id)))
-  expect arrange(orderings.tree, fields).is_best
+  set = List.filled_by(2 + rng.below(12), id => u32(id))
+  expect orderings.keep_together(set)
+  Arrangement { order, is_best } = arrange(orderings.tree, fields)
+  expect is_best and end_of(fields, order) == least_end(fields, [set])
+}
+
+// Rounding up the size would hide most misses of a byte or two, so this compares the ends.
+test "14 fields in any groups end as soon as they can" (seed: u64) {
+  var rng = random.new(seed), orderings = Orderings(14)
+  fields = random_fields(edit rng, 14, 4 << rng.below(5))
+  kept = random_sets(edit rng, 14, rng.below(4)).filter(set => orderings.keep_together(set))
+  Arrangement { order, is_best } = arrange(orderings.tree, fields)
+  expect is_best and end_of(fields, order) == least_end(fields, kept)
 }
 
 test "an order isn't called the best if some starts were skipped" {
@@ -93,4 +105,18 @@ test "an order isn't called the best if some starts were skipped" {
   var orderings = Orderings(9)
   expect orderings.keep_together(List.filled_by(8, id => u32(id)))
   expect not arrange(orderings.tree, fields).is_best
+}
+
+test "in a huge record, where more starts are skipped, an order that's called the best is" {
+  // The small fields can fill whatever gap the outside one leaves, so no padding is needed.
+  var fields = List.filled(20_000, Field { name: "line", size: 64, align: 64 })
+  for id in 0..6 {
+    fields[id] = Field { name: "small", size: FieldSize(1 << id), align: 1 }
+  }
+
+  fields[7] = Field { name: "outside", size: each(2, 41, 42, 63), align: 64 }
+  var orderings = Orderings(fields.size)
+  expect orderings.keep_together([0, 1, 2, 3, 4, 5, 6])
+  Arrangement { order, is_best } = arrange(orderings.tree, fields)
+  expect not is_best or end_of(fields, order) == fields.sum(field => field.size)
 }

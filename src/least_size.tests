@@ -16,9 +16,9 @@ fn may_follow(placed: Mask, next: Mask, sets: [Mask]) -> Bool {
     and sets.all(set => set & next != 0 or set & placed == 0 or set & placed == set)
 }
 
-// Returns the least size that keeps the sets together. It finds the soonest end for every selection
-// of the fields, so it suits up to about 16.
-pub fn least_size(fields: [Field], sets: [List<u32>]) -> Int {
+// Returns the soonest that the last field can end, with the sets together. It finds that for every
+// selection of the fields, so it suits up to about 16.
+pub fn least_end(fields: [Field], sets: [List<u32>]) -> Int {
   masks = sets.map(set => mask_of(set))
   var ends: List<Int?> = List.filled(1 << fields.size, none)
   ends[0] = 0
@@ -32,7 +32,11 @@ pub fn least_size(fields: [Field], sets: [List<u32>]) -> Int {
     }
   }
 
-  (ends[ends.size - 1] else panic("the sets have an order")).round_up(largest_align(fields))
+  ends[ends.size - 1] else panic("the sets have an order")
+}
+
+pub fn least_size(fields: [Field], sets: [List<u32>]) -> Int {
+  least_end(fields, sets).round_up(largest_align(fields))
 }
 
 fn largest_align(fields: [Field]) -> Int { fields.map(field => field.align).max() else 1 }
