@@ -53,13 +53,7 @@ pub fn plan(record: Record) -> Plan {
 
   arrangement = arrange(orderings.tree, record.fields)
   layout = listed_or(Layout(record.fields, arrangement.order), record, is_kept)
-  is_smallest = arrangement.is_best or layout.size - record.field_bytes() < layout.align
-  prove if layout.size - record.fields.sum(field => field.size) < layout.align {
-    layout.is_least_of_all(record.fields)
-  } by {
-    little_padding_is_least(layout, record.fields)
-  }
-
+  is_smallest = has_no_padding_to_save(layout, record) or arrangement.is_best
   outcomes = outcomes_in(layout, record, is_kept)
   for rank in 0..outcomes.size {
     if not is_justified(record, outcomes, rank) { panic("a group is split only by a conflict") }
@@ -72,6 +66,15 @@ pub fn plan(record: Record) -> Plan {
   }
 
   Plan { layout, outcomes, is_smallest }
+}
+
+fn has_no_padding_to_save(layout: Layout, record: Record) -> Bool {
+  proved require layout.is_aligned_for(record.fields)
+  claim if result { layout.is_least_of_all(record.fields) } by {
+    little_padding_is_least(layout, record.fields)
+  }
+
+  layout.size - record.field_bytes() < layout.align
 }
 
 // Whether every group that's whole would be in the listed order too.
