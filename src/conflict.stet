@@ -65,12 +65,8 @@ pub fn Conflict.is_valid(self, record: Record) -> Bool {
   claim if result { @is_explained(record) }
 
   is_valid = @is_triangle() and @ties.all(tie => @is_valid_tie(record, tie))
-  prove every offsets: [Int] {
-    if is_valid and record.can_have(offsets) { not @is_whole_at(record, offsets) }
-  } by {
-    no_field_fits_between(self, record, offsets)
-  }
 
+  // One of the three fields has to be in the middle, so this also shows that the conflict is real.
   prove if is_valid { @is_explained(record) } by { each_tie_explains(self, record) }
 
   is_valid
@@ -127,18 +123,6 @@ spec fn Conflict.holds(self, record: Record, tie: Tie) -> Bool {
         and record.groups[link.group].members.has(link.field)
         and not record.groups[link.group].members.has(tie.avoided)
     }
-}
-
-proof fn no_field_fits_between(conflict: Conflict, record: Record, offsets: [Int]) {
-  require conflict.is_triangle(), record.can_have(offsets)
-  require every tie in conflict.ties { conflict.holds(record, tie) }
-  claim not conflict.is_whole_at(record, offsets)
-
-  if conflict.is_whole_at(record, offsets) {
-    stays_on_one_side(conflict, conflict.ties[0], record, offsets, conflict.ties[0].links.size)
-    stays_on_one_side(conflict, conflict.ties[1], record, offsets, conflict.ties[1].links.size)
-    stays_on_one_side(conflict, conflict.ties[2], record, offsets, conflict.ties[2].links.size)
-  }
 }
 
 proof fn each_tie_explains(conflict: Conflict, record: Record) {

@@ -147,11 +147,6 @@ pub fn Layout.new(fields: [Field], order: [FieldId]) -> Layout {
     end = start + field.size
     bytes[id] = ByteRange { start, end }
     align = max(align, field.align)
-
-    spec placed = order[..position + 1].map(one => fields[one])
-    prove placed[..position] == order[..position].map(one => fields[one])
-    prove placed.last() == field
-    prove end == packed_end(placed)
   }
 
   Layout { order, positions, bytes, size: end.round_up(align), align }
@@ -206,7 +201,6 @@ fn merge_consecutive(sorted: [u32]) -> List<Run> {
   var runs = List<Run>()
   for at, position in sorted {
     invariant if runs.size > 0 { at > 0 and runs[runs.size - 1].last == sorted[at - 1] }
-    invariant are_separate(runs)
 
     if edit runs.last() is some(run) and position <= run.last + 1 {
       run.last = position

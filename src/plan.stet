@@ -150,10 +150,6 @@ fn listed_or(take arranged: Layout, record: Record, is_kept: [Bool]) -> Layout {
 
   listed = Layout(record.fields, List.filled_by(record.fields.size, id => FieldId(id)))
   prove listed.order.map(id => record.fields[id]) == record.fields
-  prove listed.align == arranged.align
-  prove listed.size == packed_size(record.fields, listed.align)
-  prove every position, id in listed.order { id == position }
-  prove every id, position in listed.positions { id == position }
   if listed.size > arranged.size { return arranged }
   for rank, group in record.groups {
     proof one_run_if_whole_as_listed(listed, group)

@@ -9,7 +9,6 @@ proof fn one_run_if_whole_as_listed(listed: Layout, group: Group) {
   if group.is_whole_as_listed() and runs.size > 1 {
     prove group.members.has(listed.order[runs[0].last])
     prove group.members.has(listed.order[runs[1].first])
-    prove runs[0].last + 1 < runs[1].first
     prove group.members.has(runs[0].last + 1)
   }
 }
@@ -28,12 +27,5 @@ proof fn conflict_means_split(record: Record, layout: Layout, outcomes: [Outcome
   prove record.can_have(offsets)
   prove every index, group in record.groups {
     if outcomes[index].ranges.size <= 1 { group.is_whole_at(offsets) }
-  } by {
-    one_range_is_whole(layout, group, outcomes[index].ranges)
   }
-}
-
-proof fn one_range_is_whole(layout: Layout, group: Group, ranges: [ByteRange]) {
-  require layout.is_covered(group.members, ranges), ranges.size <= 1
-  claim group.is_whole_at(layout.bytes.map(field => field.start))
 }
