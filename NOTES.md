@@ -7,15 +7,17 @@
 
 ## Rules that must always hold
 1. Every field is placed once, at a multiple of its alignment, inside the record, and shares no byte with another.
-2. A group's ranges contain all of its fields and no byte of any other field.
+2. A group's ranges contain all of its fields and no byte of any other field. Each starts and ends with a field of the group, and no two overlap.
 3. A group is split only if it can't be kept whole alongside the higher-ranked groups that were kept. Every other group has exactly one range.
 4. The conflicting set of a split group names only higher-ranked groups that were kept. They really do rule it out, and wouldn't if any one of them were dropped.
 5. Saving padding never splits a group, and a size that's called the least possible is.
 6. If the order that I listed already keeps the same groups whole, I never get a larger record than that.
+7. The record's alignment is the largest of its fields', and its size is a multiple of it, so that records can form an array.
+8. Every line of the report is true of the input, including the amounts of padding and the reason for each split.
 
 ## Other rules
 - The listed order is kept as it is, unless another is smaller or keeps another group whole.
-- The record starts at a multiple of its largest alignment, and its size is rounded up to one, as in C.
+- The record starts at a multiple of its alignment, and its size is rounded up to the next one, as in C.
 - A size is at least 1 and needn't be a multiple of the alignment, which is a power of two. There are no bit fields.
 - A record is refused if it has no fields, or if its size could exceed 2^56 bytes with the most padding before every field.
 - A name is any word without `#` or control characters. No two fields share a name, and no two groups do, but a field and a group may.
