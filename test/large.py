@@ -99,3 +99,6 @@ check("huge rivals", n, [range(n // 2), range(n // 4, n)] + random_groups(n, n, 
 check("deep nesting", 2000, [range(size) for size in range(2, 2001)] + random_groups(2000, 20_000, 3))
 windows = [range(first, first + 300) for first in range(4700)]
 check("long conflicts in a crowd", 5000, windows + [[0, 4998]] * 2000, split_count=2000)
+versions = [[0, 1], [1, 2, 3], [3, 4]] + [range(size) for size in range(6, 500)]
+strays = [[2, id] for id in range(500, 30_000)]
+check("short conflicts deep inside nested groups", 30_000, versions + strays, len(strays), 3)
