@@ -32,6 +32,9 @@ fn Mark.partial_count(self) -> Int { @partials.count(node => node != no_node) }
 pub type Orderings {
   pub readonly tree: Tree,
 
+  // If the last set was refused at a chain, some items that stand in its members' way there.
+  pub readonly blockers: List<NodeId> = [],
+
   // Between calls, every mark is blank and `marked` is empty.
   marks: List<Mark> = [],
   marked: List<NodeId> = [],
@@ -40,20 +43,22 @@ pub type Orderings {
 // Returns every ordering of the items from 0 up to `item_count`.
 pub fn Orderings.new(item_count: Size) -> Orderings { Orderings { tree: Tree(item_count) } }
 
-// Drops the orderings in which these items aren't consecutive. If that would leave none, it changes
-// nothing and returns false. No item may be repeated.
+// Drops the orderings in which these items aren't consecutive. If that would leave none, it drops
+// none and returns false. No item may be repeated.
 pub fn Orderings.keep_together(edit self, members: [NodeId]) -> Bool {
+  @blockers.clear()
   if members.size < 2 { return true }
 
   checkpoint = @checkpoint()
   @marks.grow_to(@tree.node_count(), Mark {})
   @mark_ancestors(members)
-  is_possible = @reduce(members)
+  stuck_at = @reduce(members)
+  if stuck_at is some(node) and @tree.kind(node) is :chain { @note_blockers(node) }
 
   for node in @marked { @marks[node] = Mark {} }
   @marked.clear()
-  if not is_possible { @roll_back(checkpoint) }
-  is_possible
+  if stuck_at is not none { @roll_back(checkpoint) }
+  stuck_at is none
 }
 
 pub fn Orderings.checkpoint(self) -> Checkpoint { @tree.checkpoint() }
@@ -79,21 +84,24 @@ fn Orderings.mark_ancestors(edit self, members: [NodeId]) {
   }
 }
 
-// Reduces each marked node after its children, as far as the top.
-fn Orderings.reduce(edit self, members: [NodeId]) -> Bool {
+// Reduces each marked node after its children, as far as the top. Returns the node at which that
+// proves impossible, if there is one.
+fn Orderings.reduce(edit self, members: [NodeId]) -> NodeId? {
   for member in members {
     @marks[member].member_count = 1
     var node = member
     while @marks[node].waiting == 0 {
       mark = copy @marks[node]
       is_full = mark.full_count == @tree.child_count(node)
-      if mark.member_count == members.size { return is_full or @reduce_top(node, mark) }
+      if mark.member_count == members.size {
+        return if is_full or @reduce_top(node, mark) { none } else { node }
+      }
 
       if is_full {
         @note_full(node, mark.parent)
       } else {
-        chain = @reduce_partial(node, mark) else return false
-        if not @note_partial(chain, mark.parent) { return false }
+        chain = @reduce_partial(node, mark) else return node
+        if not @note_partial(chain, mark.parent) { return mark.parent }
       }
 
       node = mark.parent
@@ -103,6 +111,24 @@ fn Orderings.reduce(edit self, members: [NodeId]) -> Bool {
   }
 
   panic("the last member leads to the top")
+}
+
+// Notes an item from each empty child of the chain that's next to a full or partial one.
+fn Orderings.note_blockers(edit self, chain: NodeId) {
+  var children = @marks[chain].partials.filter(child => child != no_node)
+  var full = @marks[chain].first_full
+  while full != no_node {
+    children.push(full)
+    full = @marks[full].next_full
+  }
+
+  for child in children {
+    for neighbor in @tree.neighbors(child) {
+      if neighbor != no_node and @marks[neighbor].fill is :empty {
+        @blockers.push(@tree.leaf_below(neighbor))
+      }
+    }
+  }
 }
 
 fn Orderings.note_full(edit self, node: NodeId, parent: NodeId) {

@@ -51,6 +51,14 @@ test "a set can't have three ends, or two inside a set that it leaves" {
   expect_exact_orderings(5, [[0, 1], [2, 3], [0, 1, 2, 3], [0, 2, 4], [0, 4]])
 }
 
+test "the blockers of a refused set are its members' neighbors in the chain" {
+  var orderings = Orderings(6)
+  for set in [[u32(0), 1], [1, 2], [2, 3], [3, 4]] { expect orderings.keep_together(set) }
+  expect not orderings.keep_together([2, 5]) and orderings.blockers.sorted() == [1, 3]
+  expect not orderings.keep_together([0, 4]) and orderings.blockers.sorted() == [1, 3]
+  expect orderings.keep_together([4, 5]) and orderings.blockers.is_empty()
+}
+
 test "a checkpoint can be returned to after several sets" {
   var orderings = Orderings(4)
   expect orderings.keep_together([0, 1])

@@ -55,7 +55,7 @@ fn Overlaps.set_visible(edit self, rank: Rank, is_visible: Bool) {
   for edit side in @sides { side.set_visible(rank, is_visible) }
 }
 
-// Starts a new search, from a group that has these runs.
+// Starts a new search, from a group that has these runs. They have to ascend, and may touch.
 pub fn Overlaps.search_from(edit self, runs: [Run]) {
   while @found.pop() is some(rank) { @set_visible(rank, true) }
   @line_probes.clear()

@@ -46,15 +46,17 @@ pub fn plan(record: Record) -> Plan {
   }
 
   var orderings = Orderings(record.fields.size), is_kept = List<Bool>()
+  var blockers = List<List<FieldId>>()
   for group in record.groups {
     is_kept.push(orderings.keep_together(group.members))
+    blockers.push(orderings.blockers)
     orderings.forget_history()
   }
 
   arrangement = arrange(orderings.tree, record.fields)
   layout = listed_or(Layout(record.fields, arrangement.order), record, is_kept)
   is_smallest = has_no_padding_to_save(layout, record) or arrangement.is_best
-  outcomes = outcomes_in(layout, record, is_kept)
+  outcomes = outcomes_in(layout, record, is_kept, blockers)
   for rank in 0..outcomes.size {
     if not is_justified(record, outcomes, rank) { panic("a group is split only by a conflict") }
   }
@@ -113,7 +115,12 @@ fn is_justified(record: Record, outcomes: [Outcome], rank: Int) -> Bool {
     and conflict.rivals.all(rival => rival < rank and outcomes[rival].ranges.size == 1)
 }
 
-fn outcomes_in(layout: Layout, record: Record, is_kept: [Bool]) -> List<Outcome> {
+fn outcomes_in(
+  layout: Layout,
+  record: Record,
+  is_kept: [Bool],
+  blockers: [List<FieldId>],
+) -> List<Outcome> {
   claim result.size == record.groups.size
   claim every rank, outcome in result { (outcome.conflict is none) == is_kept[rank] }
   claim every rank, group in record.groups { layout.is_covered(group.members, result[rank].ranges) }
@@ -129,7 +136,8 @@ fn outcomes_in(layout: Layout, record: Record, is_kept: [Bool]) -> List<Outcome>
     if is_kept[rank] {
       overlaps.admit(rank)
     } else {
-      rivals = find_rivals(edit overlaps, runs[rank])
+      rivals =
+        find_rivals(edit overlaps, runs[rank], blockers[rank].map(id => layout.positions[id]))
       conflict = find_evidence(layout, overlaps, rank, runs[rank], rivals)
     }
 

@@ -8,8 +8,12 @@ import ./record { Rank }
 // Most conflicts are among the few groups that are nearest.
 const first_search_size = 4
 
+// A search that has had to double to this size may be lost in a crowd of nested groups.
+const crowded_search_size = 16
+
 // Returns the rivals by rank. The admitted groups have to rule out the one that has these runs.
-pub fn find_rivals(edit overlaps: Overlaps, split: [Run]) -> List<Rank> {
+// The blockers are positions that show where to look, and only affect how soon a set is found.
+pub fn find_rivals(edit overlaps: Overlaps, split: [Run], blockers: [u32]) -> List<Rank> {
   overlaps.search_from(split)
   var search_size = first_search_size
   loop {
@@ -24,7 +28,17 @@ pub fn find_rivals(edit overlaps: Overlaps, split: [Run]) -> List<Rank> {
     }
 
     search_size *= 2
+    if search_size == crowded_search_size { overlaps.search_from(with_blockers(split, blockers)) }
   }
+}
+
+// Gives each blocker a run of its own. A search takes turns among the stretches between the runs'
+// edges, so a group that ends at a blocker no longer waits behind all those that end farther out.
+fn with_blockers(split: [Run], blockers: [u32]) -> List<Run> {
+  var runs = split.list() + blockers.map(position => Run { first: position, last: position })
+  runs.sort_by(run => run.first)
+  runs.dedup()
+  runs
 }
 
 // Returns the indexes of kept groups that are all needed to rule out the split one, preferring

@@ -67,11 +67,12 @@ test "a conflict among a few groups is found without searching the nests around 
   kept_runs = runs.map(own => if own.size == 1 { some(own[0]) } else { none })
 
   var overlaps = Overlaps(record.fields.size, kept_runs)
+  var orderings = Orderings(record.fields.size)
   for rank, own in runs {
-    if own.size == 1 {
+    if orderings.keep_together(record.groups[rank].members) {
       overlaps.admit(Rank(rank))
     } else {
-      _ = find_rivals(edit overlaps, own)
+      _ = find_rivals(edit overlaps, own, orderings.blockers.map(id => layout.positions[id]))
       expect overlaps.found.size <= 64
     }
   }

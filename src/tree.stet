@@ -83,6 +83,13 @@ pub fn Tree.children(self, node: NodeId) -> List<NodeId> {
   children
 }
 
+// Returns one of the leaves that are at or below the node.
+pub fn Tree.leaf_below(self, node: NodeId) -> NodeId {
+  var below = node
+  while @kind(below) is not :leaf { below = @last_child(below) }
+  below
+}
+
 pub fn Tree.parent(self, node: NodeId) -> NodeId {
   appended_to = @nodes[node].appended_to
   if appended_to == no_node { no_node } else { @nodes[@leader(appended_to)].survivor }
