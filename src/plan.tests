@@ -144,6 +144,24 @@ test "a record that was packed by hand doesn't grow, though it's too large to se
   expect layout.size == 6400 and is_smallest
 }
 
+test "counters with cache lines of their own share them with the other fields" {
+  // Each list has the sizes of the fields with one alignment.
+  sizes_by_align: List<(Int, List<Int>)> = [
+    (64, [8, 4, 2, 1]),
+    (8, [80, 48, 40, 24, 8, 8, 8]),
+    (4, [40, 16, 4, 4]),
+    (2, [32, 16, 2, 2, 2, 2, 2]),
+    (1, [13, 4, 1, 1]),
+  ]
+  var text = ""
+  for (align, sizes) in sizes_by_align {
+    for at, size in sizes { text.add("field f{align}_{at} {size} {align}\n") }
+  }
+
+  Plan { layout, is_smallest, .. } = plan(parse(text))
+  expect layout.size == 384 and is_smallest
+}
+
 test "a size that isn't known to be the least isn't called that" {
   var rng = random.new(1)
   fields = random_fields(edit rng, 200, 4096)
