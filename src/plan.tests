@@ -3,7 +3,9 @@ import ./brute_force { end_of, has_order, is_together, keep_by_rank }
 import ./least_size { can_fit, least_size }
 import ./parse { parse }
 import ./record { Field, Group }
-import ./samples { jigsaw_record, ordinary_record, random_fields, random_record, relisted }
+import ./samples {
+  jigsaw_record, ordinary_record, random_fields, random_record, relisted, roomy_record,
+}
 
 fn whole_groups(record: Record, layout: Layout) -> List<Bool> {
   record.groups.map(group => layout.ranges(group.members).size == 1)
@@ -160,6 +162,21 @@ test "counters with cache lines of their own share them with the other fields" {
 
   Plan { layout, is_smallest, .. } = plan(parse(text))
   expect layout.size == 384 and is_smallest
+}
+
+test "fields that easily fit in the gaps after over-aligned ones don't enlarge the record" (
+  seed: u64,
+) {
+  var rng = random.new(seed)
+  line_count = 2 + rng.below(40)
+  line_size = 64 << rng.below(7)
+  expect plan(roomy_record(edit rng, line_count, line_size)).layout.size == line_count * line_size
+}
+
+test "they don't when there are thousands of gaps, either" {
+  var rng = random.new(1)
+  line_size = each(64, 4096)
+  expect plan(roomy_record(edit rng, 2000, line_size)).layout.size == 2000 * line_size
 }
 
 test "a size that isn't known to be the least isn't called that" {

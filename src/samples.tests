@@ -76,3 +76,31 @@ pub fn jigsaw_record(edit rng: random.Rng, field_count: Int, largest_align: Int)
   rng.shuffle(edit order)
   relisted(Record { fields, groups }, order)
 }
+
+// A record that has a hidden order in which each line starts with a field that has to start one,
+// and goes on with scalars and arrays until it's at most three quarters full. So it needs just one
+// line for each such field. Some neighbors in that order are grouped.
+pub fn roomy_record(edit rng: random.Rng, line_count: Int, line_size: Int) -> Record {
+  var fields = List<Field>(), groups = List<Group>()
+  for _ in 0..line_count {
+    var offset = 0
+    loop {
+      unit = 1 << rng.below(4)
+      size = unit * if rng.chance(0.5) { 1 } else { rng.between(1, line_size / 16) }
+      align = if offset == 0 { line_size } else { unit }
+      if offset.round_up(align) + size > line_size * 3 / 4 { break }
+
+      id = FieldId(fields.size)
+      fields.push(Field { name: "f{id}", size: FieldSize(size), align: Alignment(align) })
+      if offset > 0 and rng.chance(0.1) {
+        groups.push(Group { name: "g{id}", members: [id - 1, id] })
+      }
+
+      offset = offset.round_up(align) + size
+    }
+  }
+
+  var order = List.filled_by(fields.size, id => FieldId(id))
+  rng.shuffle(edit order)
+  relisted(Record { fields, groups }, order)
+}
