@@ -28,6 +28,9 @@ pub fn Part.best_shape(self, start: Int) -> Int {
 
 pub fn Part.end(self, start: Int) -> Int { @shapes[@best_shape(start)].end(start) }
 
+// The padding that it has from this start, beyond the least that it can have.
+fn Part.waste(self, start: Int) -> Int { @end(start) - start - @length }
+
 // Parts that can stand in for each other, since they differ only by multiples of every alignment.
 type Pile { part: Part, ids: List<u32> }
 
@@ -58,11 +61,21 @@ fn without_multiples(shapes: [Shape], align: Alignment) -> List<Shape> {
 // The ids in order, and whether it's certain that no other order ends sooner.
 pub data Packing { order: List<u32>, is_best: Bool }
 
-// Packs greedily, and then improves on that with a search of about `budget` states. A few parts, or
-// many of a few kinds, get the best of all orders.
+// How a greedy step chooses a part. Neither way is always the better.
+type Strategy =
+  | avoid_padding  // This suits a record that has plenty of parts to fill its gaps.
+  | fill_gaps  // This makes them last, by not running past a place that a stricter part can use.
+
+// Packs greedily in each way, and improves on each with a search of about `budget` states. A few
+// parts, or many of a few kinds, get the best of all orders.
 pub fn Packer.pack(self, start: Int, budget: Int) -> Packing {
-  var sequence = @pack_greedily(start)
-  is_best = @is_tight(sequence, start) or @improve(edit sequence, start, budget)
+  var sequence = List<Int>(), is_best = false
+  for strategy in Strategy.all {
+    var tried = @pack_greedily(start, strategy)
+    is_best = @is_tight(tried, start) or @improve(edit tried, start, budget)
+    if sequence.is_empty() or @end(tried, start) < @end(sequence, start) { sequence = tried }
+    if is_best { break }
+  }
 
   var used = List.filled(@piles.size, 0)
   order = sequence.map(pile => {
@@ -85,7 +98,7 @@ fn Packer.is_tight(self, sequence: [Int], start: Int) -> Bool {
   var least_first_gap = Int.max_value(), length = 0
   for pile in sequence {
     part = @piles[pile].part
-    least_first_gap = min(least_first_gap, part.end(start) - start - part.length)
+    least_first_gap = min(least_first_gap, part.waste(start))
     length += part.length
   }
 
@@ -93,7 +106,7 @@ fn Packer.is_tight(self, sequence: [Int], start: Int) -> Bool {
 }
 
 // Returns the pile to draw from at each step.
-fn Packer.pack_greedily(self, start: Int) -> List<Int> {
+fn Packer.pack_greedily(self, start: Int, strategy: Strategy) -> List<Int> {
   var left = @piles.map(pile => pile.ids.size)
 
   // Each shelf has the piles of one alignment that aren't used up.
@@ -104,15 +117,19 @@ fn Packer.pack_greedily(self, start: Int) -> List<Int> {
   }
 
   var sequence = List<Int>(), offset = start
-  while @best_next(shelves, offset) is some((shelf, at)) {
+  loop {
+    next = match strategy {
+      :avoid_padding => @best_next(shelves, offset)
+      :fill_gaps => @best_filler(shelves, offset)
+    }
+
+    (shelf, at) = next else return sequence
     pile = shelves[shelf][at]
     sequence.push(pile)
     offset = @piles[pile].part.end(offset)
     left[pile] -= 1
     if left[pile] == 0 { _ = shelves[shelf].swap_remove(at) }
   }
-
-  sequence
 }
 
 // Returns a shelf and a place on it. It prefers the least padding, then the largest alignment,
@@ -128,6 +145,27 @@ fn Packer.best_next(self, shelves: [List<Int>], offset: Int) -> (Int, Int)? {
     }
 
     if best_cost.0 == 0 { break }
+  }
+
+  best
+}
+
+// Returns the part that best fills the gap before one of the most strictly aligned parts, or that
+// one itself if nothing would narrow the gap. A filler may be longer than the gap, since whole
+// multiples of the alignment don't count.
+fn Packer.best_filler(self, shelves: [List<Int>], offset: Int) -> (Int, Int)? {
+  top = try shelves.find_where(piles => not piles.is_empty())
+  (_, top_at) = try @best_next(shelves[top..=top], offset)
+  waiting = @piles[shelves[top][top_at]].part
+
+  var best = (top, top_at), best_cost = (waiting.waste(offset), 0)
+  for shelf in top + 1..shelves.size {
+    for at, pile in shelves[shelf].first_items(piles_compared) {
+      part = @piles[pile].part
+      waste = part.waste(offset)
+      cost = (waste + waiting.waste(part.end(offset)), waste)
+      if cost < best_cost { (best, best_cost) = ((shelf, at), cost) }
+    }
   }
 
   best

@@ -26,7 +26,7 @@ test "searching stretches never does worse than the greedy order" (seed: u64) {
   var rng = random.new(seed)
   fields = random_fields(edit rng, 60, 16)
   packer = Packer(fields.map(field => Part([Shape.of(field)])), List.filled_by(60, id => u32(id)))
-  var sequence = packer.pack_greedily(3)
+  var sequence = packer.pack_greedily(3, each(Strategy.all))
   greedy = copy sequence
   _ = packer.improve(edit sequence, 3, 0)
   expect sequence.sorted() == greedy.sorted() and packer.end(sequence, 3) <= packer.end(greedy, 3)
