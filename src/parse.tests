@@ -36,6 +36,11 @@ test "only a comment may hold bytes that aren't UTF-8" {
   expect complaint(['#', 0xff]) == "accepted"
 }
 
+test "a comment ends at a carriage return" {
+  record = parse("field a 1 1 # flag\rfield b 8 8\rgroup g a b\r")
+  expect record.fields.size == 2 and record.groups.size == 1
+}
+
 test "a record needs a field" { expect parse("# nothing\n") fails :no_fields }
 
 test "a record is refused if some order of it would be too large" {
