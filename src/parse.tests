@@ -1,3 +1,5 @@
+import random
+
 test "reads fields, groups, comments and blank lines" {
   input =
     "\u{feff}# Header\r\ngroup late b a # both\r\n\r\n\tfield a 4 4\r\nfield  b 3 64#c\ngroup a a"
@@ -39,6 +41,21 @@ test "only a comment may hold bytes that aren't UTF-8" {
 test "a comment ends at a carriage return" {
   record = parse("field a 1 1 # flag\rfield b 8 8\rgroup g a b\r")
   expect record.fields.size == 2 and record.groups.size == 1
+}
+
+test "comments and the kind of line break change neither the record nor a line's number" (
+  seed: u64,
+) {
+  var rng = random.new(seed), text = ""
+  lines = ["group g b a", "field a 1 1", " ", "field b 8 8", "field c 2 2", "group h c"]
+  for line in lines {
+    comment = ["", "#", " # field d 1 1"][rng.below(3)]
+    line_break = ["\n", "\r\n", "\r"][rng.below(3)]
+    text.add("{line}{comment}{line_break}")
+  }
+
+  expect parse(text) == parse(lines.join("\n"))
+  expect parse(text + "field") fails :on_line(7, :malformed_field)
 }
 
 test "a record needs a field" { expect parse("# nothing\n") fails :no_fields }
