@@ -20,6 +20,7 @@
 - The record starts at a multiple of its alignment, and its size is rounded up to the next one, as in C.
 - A size is at least 1 and needn't be a multiple of the alignment, which is a power of two. There are no bit fields.
 - A record is refused if it has no fields, or if its size could exceed 2^56 bytes with the most padding before every field.
+- A line ends at LF, CR LF or a lone CR.
 - A name is any word without `#` or control characters. No two fields share a name, and no two groups do, but a field and a group may.
 - A group may name a field that's declared below it. It's refused if it's empty or names a field twice.
 - Nothing is done to give a split group fewer ranges.

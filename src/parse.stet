@@ -59,7 +59,7 @@ type Reader {
 
 pub fn parse(input: [u8]) -> Record {
   var reader = Reader {}, group_lines = List<(Int, Str)>(), number = 0
-  for bytes in (input.strip_prefix("\u{feff}") else input).split('\n') {
+  for bytes in lines(input.strip_prefix("\u{feff}") else input) {
     number += 1
     line = bytes.cut('#').0.utf8() else fail Invalid.on_line(number, :not_utf8)
     match line.words().first() else continue {
@@ -76,6 +76,11 @@ pub fn parse(input: [u8]) -> Record {
 
   if reader.record.fields.is_empty() { fail Invalid.no_fields }
   take reader.record
+}
+
+// A line ends at LF, CR LF or a lone CR. Otherwise a comment could hide what looks like a new line.
+fn lines(input: [u8]) -> List<[u8]> {
+  input.split('\n').list().flat_map(part => (part.strip_suffix("\r") else part).split('\r').list())
 }
 
 fn Reader.add_field(edit self, line: Str) {

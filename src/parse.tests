@@ -47,14 +47,14 @@ test "comments and the kind of line break change neither the record nor a line's
   seed: u64,
 ) {
   var rng = random.new(seed), text = ""
-  lines = ["group g b a", "field a 1 1", " ", "field b 8 8", "field c 2 2", "group h c"]
-  for line in lines {
+  declarations = ["group g b a", "field a 1 1", " ", "field b 8 8", "field c 2 2", "group h c"]
+  for line in declarations {
     comment = ["", "#", " # field d 1 1"][rng.below(3)]
     line_break = ["\n", "\r\n", "\r"][rng.below(3)]
     text.add("{line}{comment}{line_break}")
   }
 
-  expect parse(text) == parse(lines.join("\n"))
+  expect parse(text) == parse(declarations.join("\n"))
   expect parse(text + "field") fails :on_line(7, :malformed_field)
 }
 
