@@ -1,10 +1,7 @@
 # Notes
 
 ## Open questions about the spec
-- **May a range hold padding?** The spec only rules out bytes of other fields, so a range spans the padding between its fields. That is harmless for a copy or a clear, but a block comparison would read it, so the report says how much padding each group's ranges hold. Nothing is done to move that padding out, even where it would cost no bytes: fields of 8, 1 and 4 bytes with the last two grouped keep that order, with 3 bytes of padding in the group, though 8, 4, 1 is no larger. Should that come before keeping the listed order?
-- **Should a split group get as few ranges as it can?** Nothing is done for that. In about one in ten small records with a split group, another layout of the same size has fewer.
-- **How small is a "small conflicting set"?** Taken to mean that no group can be left out of it. A set with fewer groups may exist, such as three where four are named.
-- **How far must padding be reduced?** Finding the least is NP-hard, so the search is bounded, and the report says when its size is known to be the least. Otherwise a record with over-aligned fields is sometimes a line or a page larger than it has to be.
+- **Do the words that only some compilers reserve count as keywords?** Taken to mean the 59 in the lists of C11, C17 and C23 themselves. So `asm`, and `_Float32` from an optional annex of C23, are accepted as names, and a compiler may then refuse the header.
 
 ## Rules that must always hold
 1. Every field is placed once, at a multiple of its alignment, inside the record, and shares no byte with another.
@@ -15,12 +12,23 @@
 6. If the order that I listed already keeps the same groups whole, I never get a larger record than that.
 7. The record's alignment is the largest of its fields', and its size is a multiple of it, so that records can form an array.
 8. Every line of the report is true of the input, including the amounts of padding and the reason for each split.
+9. A header's equal reads every byte of its group's fields and no other byte. Its clear and copy write every byte of them and no byte of any other field.
+10. The header has the report's layout, and its members account for every byte, so inserting a field anywhere stops my build.
+11. Types never change the layout or the report.
 
 ## Other rules
+- A range may span padding. Nothing is done to move that padding out of a group, even where it would cost no bytes.
+- A split group needn't get the fewest ranges of any layout.
+- A conflicting set is small enough if it has no group to spare, even if a set with fewer groups exists.
+- The search for less padding is bounded, so a size that isn't called the least may be larger than it has to be.
 - The listed order is kept as it is, unless another is smaller or keeps another group whole.
 - The record starts at a multiple of its alignment, and its size is rounded up to the next one, as in C.
 - A size is at least 1 and needn't be a multiple of the alignment, which is a power of two. There are no bit fields.
 - A record is refused if it has no fields, or if its size could exceed 2^56 bytes with the most padding before every field.
 - A line ends at LF, CR LF or a lone CR.
-- A name is any word without `#` or control characters. No two fields share a name, and no two groups do, but a field and a group may.
+- Without `--header`, a name is any word without `#` or control characters. No two fields share a name, and no two groups do, but a field and a group may.
 - A group may name a field that's declared below it. It's refused if it's empty or names a field twice.
+- A field's line may end with `as TYPE`. Anything else after the alignment is a mistake, with or without `--header`. Only a type's first word has to begin with a letter or `_`, and any run of spaces or tabs counts as one space.
+- With `--header NAME`, names have only ASCII letters, digits and `_`. NAME and a field's name can't begin with a digit or be a keyword, but a group's can. NAME is checked before the record is read.
+- In a header, each gap is a member named `padding_OFFSET`, with `_` added until no field has that name.
+- Clear and copy make one block operation for each of a group's ranges. Equal makes one comparison for each longest stretch of its fields with no other byte between them. All go by ascending offset.
