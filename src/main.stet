@@ -11,7 +11,8 @@ import ./report
 // Orders a record's fields so that each group of them is one unbroken range of bytes.
 //
 // FILE, or standard input, has a line `field NAME SIZE ALIGNMENT` for each field, and a line
-// `group NAME FIELD...` for each group, with the most important group first.
+// `group NAME FIELD...` for each group, with the most important group first. A field's line may end
+// with `as TYPE`, to give its type in C.
 data Options { file: cli.FileOrDash? }
 
 Options is cli.Cli { file as "FILE" }

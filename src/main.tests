@@ -100,6 +100,31 @@ test "the example in README.md" with scenarios {
   })
 }
 
+test "a type isn't shown in the report, and a bad one is a mistake" with scenarios {
+  input = """
+    field next-hop 16 4 as struct in6_addr
+    field int 2 2 as uint16_t  # a port
+    group by-route next-hop int
+
+    """
+  stdout = """
+    size 20, alignment 4, padding 2 (the least possible)
+
+    offset    size   align  field
+         0      16       4  next-hop
+        16       2       2  int
+        18       2          (padding)
+
+    group by-route: whole, bytes 0..18
+
+    """
+  with_tool(() => {
+    expect run_command("", input: input) == CommandResult { stdout }
+    refused = run_command("", input: "field id 4 4\nfield run 8 8 as void (*)(void)\n")
+    expect refused.exit_code == 1 and refused.stdout == "" and refused.stderr.contains("line 2")
+  })
+}
+
 test "a mistake in the record exits with 1, and one in the command with 2" with scenarios {
   with_tool(() => {
     expect run_command("", input: "field a 1 1\ngroup g b")

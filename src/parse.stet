@@ -1,9 +1,11 @@
 // Reads the description of a record. Each line is blank or has one declaration:
 //
 //   field NAME SIZE ALIGNMENT
+//   field NAME SIZE ALIGNMENT as TYPE
 //   group NAME FIELD...
 //
 // A # starts a comment. Groups are listed from the most important to the least.
+import ./c_syntax { CType, parse_type }
 import ./record { Alignment, Field, FieldId, FieldSize, Group, Record, max_bytes }
 
 pub type Mistake =
@@ -14,6 +16,7 @@ pub type Mistake =
   | unprintable_name
   | bad_size(Text)
   | bad_alignment(Text)
+  | bad_type(Text)
   | repeated_field(Text)
   | repeated_group(Text)
   | unknown_field(Text)
@@ -38,6 +41,7 @@ fn Mistake.message(self) -> Text {
     :unprintable_name => "a name can't contain a control character"
     :bad_size(word) => "a size is a number of bytes from 1 to 2^56, not '{word}'"
     :bad_alignment(word) => "an alignment is a power of two from 1 to 2^56, not '{word}'"
+    :bad_type(text) => "expected a type such as 'char *' or 'int[ROWS][4]', but found '{text}'"
     :repeated_field(name) => "there's already a field named '{name}'"
     :repeated_group(name) => "there's already a group named '{name}'"
     :unknown_field(name) => "there's no field named '{name}'"
@@ -84,7 +88,9 @@ fn lines(input: [u8]) -> List<[u8]> {
 }
 
 fn Reader.add_field(edit self, line: Str) {
-  [_, name, size_word, align_word] = line.words().list() else fail Mistake.malformed_field
+  words = line.words().list()
+  [_, name, size_word, align_word, ..] = words else fail Mistake.malformed_field
+  c_type = parse_ending(words[4..])
   check_name(name)
   if @field_ids.has(name) { fail Mistake.repeated_field(name) }
   size = parse_size(size_word) else fail Mistake.bad_size(size_word)
@@ -96,7 +102,14 @@ fn Reader.add_field(edit self, line: Str) {
   @worst_end = worst_end
 
   @field_ids[name] = FieldId(@record.fields.size)
-  @record.fields.push(Field { name, size, align })
+  @record.fields.push(Field { name, size, align, c_type })
+}
+
+// Reads the words after a field's alignment.
+fn parse_ending(words: [Str]) -> CType? {
+  if words.is_empty() { return none }
+  ["as", _, ..] = words else fail Mistake.malformed_field
+  parse_type(words[1..]) else fail Mistake.bad_type(words[1..].join(" "))
 }
 
 fn Reader.add_group(edit self, line: Str) {

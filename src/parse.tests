@@ -33,6 +33,15 @@ test complaint {
   "field größe 1 1"      => "accepted"
 }
 
+test "a field's line may end with a type, and with nothing else" {
+  expect parse("field as 16 8 as char\t*  [2] # two").fields[0].c_type
+    == CType { words: "char *", bounds: "[2]" }
+  expect complaint(each("field b 1 1 as", "field b 1 1 char", "field b 1 1 AS char"))
+    == "line 2: expected 'field NAME SIZE ALIGNMENT'"
+  expect complaint("field b 8 8 as void (*)(void)")
+    == "line 2: expected a type such as 'char *' or 'int[ROWS][4]', but found 'void (*)(void)'"
+}
+
 test "only a comment may hold bytes that aren't UTF-8" {
   expect complaint([0xff]) == "line 2: the line isn't UTF-8"
   expect complaint(['#', 0xff]) == "accepted"

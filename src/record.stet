@@ -1,4 +1,5 @@
 // A record as the programmer describes it: its fields, and its groups in order of importance.
+import ./c_syntax { CType }
 
 // No offset exceeds this, which leaves room to add offsets together without overflow.
 pub const max_bytes = 1 << 56
@@ -12,7 +13,7 @@ pub type Rank = u32
 pub type FieldSize = Int where 1 <= it <= max_bytes
 pub type Alignment = Int where 1 <= it <= max_bytes and it.is_power_of_two()
 
-pub data Field { name: Text, size: FieldSize, align: Alignment }
+pub data Field { name: Text, size: FieldSize, align: Alignment, c_type: CType? = none }
 
 pub data Group { name: Text, members: List<FieldId> }
   where every i in 1..members.size { members[i - 1] < members[i] }

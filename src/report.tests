@@ -1,5 +1,7 @@
+import random
 import ./parse { parse }
 import ./plan { plan }
+import ./samples { random_record, with_types }
 
 test "padding is shown between fields, at the end and within a group's ranges" {
   record = parse("field a 1 1\nfield b 5 4\nfield c 1 4\ngroup g a b\ngroup h b c")
@@ -17,6 +19,14 @@ test "padding is shown between fields, at the end and within a group's ranges" {
     group h: whole, bytes 0..9, including 3 of padding
 
     """
+}
+
+test "types change neither the layout nor the report" (seed: u64) {
+  var rng = random.new(seed)
+  field_count = 1 + rng.below(20)
+  record = random_record(edit rng, field_count, rng.below(20))
+  typed = with_types(edit rng, record)
+  expect render(typed, plan(typed)) == render(record, plan(record))
 }
 
 test listed {

@@ -1,6 +1,7 @@
 // Generated records for the tests.
 import random
 import ./brute_force { random_sets }
+import ./c_syntax { CType }
 import ./record { Alignment, Field, FieldId, FieldSize, Group, Record }
 
 // Half the fields are scalars or arrays of them. The rest have any size, as over-aligned fields do.
@@ -36,6 +37,20 @@ pub fn ordinary_record(edit rng: random.Rng, field_count: Int) -> Record {
     fields,
     groups: List.filled_by(sets.size, rank => Group { name: "g{rank}", members: sets[rank] }),
   }
+}
+
+// Returns the same record, with types for about half of its fields.
+pub fn with_types(edit rng: random.Rng, record: Record) -> Record {
+  var typed = record
+  for edit field in typed.fields {
+    if rng.chance(0.5) { continue }
+    field.c_type = CType {
+      words: ["uint64_t", "struct point", "const char *"][rng.below(3)],
+      bounds: ["", "[16]", "[ROWS][4]"][rng.below(3)],
+    }
+  }
+
+  typed
 }
 
 // Returns the same record, with its fields listed in this order.
