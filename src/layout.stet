@@ -6,6 +6,8 @@ part proofs/layout
 // The bytes from `start` up to, but not including, `end`.
 pub data ByteRange { start: Int, end: Int }
 
+pub fn ByteRange.size(self) -> Int { @end - @start }
+
 pub type Layout {
   // The fields by ascending offset.
   pub readonly order: List<FieldId>,
@@ -166,6 +168,29 @@ fn positions_in(order: [FieldId], field_count: Size) -> List<u32> {
   }
 
   positions
+}
+
+// The bytes of a field, or of a gap if there's no field.
+pub data Slot { bytes: ByteRange, field: FieldId? }
+
+// Divides the whole record into its fields and the gaps around them, by ascending offset.
+pub fn Layout.slots(self) -> List<Slot> {
+  var slots = List<Slot>(), end = 0
+  for id in @order {
+    bytes = @bytes[id]
+    add_gap(edit slots, end, bytes.start)
+    slots.push(Slot { bytes, field: id })
+    end = bytes.end
+  }
+
+  add_gap(edit slots, end, @size)
+  slots
+}
+
+fn add_gap(edit slots: List<Slot>, start: Int, end: Int) {
+  if start < end {
+    slots.push(Slot { bytes: ByteRange { start, end }, field: none })
+  }
 }
 
 // Fields that are next to each other, from one position to another, inclusive.

@@ -17,6 +17,13 @@ test "each field goes at the first aligned offset, and the size is rounded up" {
   expect Layout(sample_fields(), [0, 1, 2, 3]).size == 24
 }
 
+test "there's a slot for each field and each gap, including the last" {
+  slots = Layout(sample_fields(), [0, 1, 2, 3]).slots()
+  expect pairs(slots.map(slot => slot.bytes))
+    == [(0, 1), (1, 8), (8, 16), (16, 18), (18, 20), (20, 23), (23, 24)]
+  expect slots.map(slot => slot.field) == [0, none, 1, 2, none, 3, none]
+}
+
 test "a range spans the padding between its fields, but none around them" {
   layout = Layout(sample_fields(), [0, 1, 2, 3])
   expect pairs(layout.ranges([0])) == [(0, 1)]

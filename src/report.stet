@@ -25,22 +25,13 @@ pub fn render(record: Record, plan: Plan) -> Text {
 fn add_fields(edit out: Text, record: Record, layout: Layout) {
   width = max("offset".size, "{layout.size}".size)
   add_row(edit out, width, ["offset", "size", "align"], "field")
-
-  var end = 0
-  for id in layout.order {
-    field = record.fields[id]
-    bytes = layout.bytes[id]
-    add_gap(edit out, width, end, bytes.start)
-    add_row(edit out, width, ["{bytes.start}", "{field.size}", "{field.align}"], field.name)
-    end = bytes.end
-  }
-
-  add_gap(edit out, width, end, layout.size)
-}
-
-fn add_gap(edit out: Text, width: Int, start: Int, end: Int) {
-  if start < end {
-    add_row(edit out, width, ["{start}", "{end - start}", ""], "(padding)")
+  for slot in layout.slots() {
+    if slot.field is some(id) {
+      field = record.fields[id]
+      add_row(edit out, width, ["{slot.bytes.start}", "{field.size}", "{field.align}"], field.name)
+    } else {
+      add_row(edit out, width, ["{slot.bytes.start}", "{slot.bytes.size()}", ""], "(padding)")
+    }
   }
 }
 
@@ -54,7 +45,7 @@ fn add_group(edit out: Text, record: Record, group: Group, ranges: [ByteRange]) 
   for range in ranges { out.add(" {range.start}..{range.end}") }
 
   field_bytes = group.members.sum(id => record.fields[id].size)
-  padding = ranges.sum(range => range.end - range.start) - field_bytes
+  padding = ranges.sum(range => range.size()) - field_bytes
   if padding > 0 { out.add(", including {padding} of padding") }
   out.add("\n")
 }
