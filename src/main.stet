@@ -1,9 +1,10 @@
-// fieldgroups [FILE]
+// fieldgroups [--header NAME] [FILE]
 //
 // Reads the description of a record from the file, or from standard input if there's none.
 import cli
 import io
 import system
+import ./header
 import ./parse
 import ./plan
 import ./report
@@ -13,9 +14,12 @@ import ./report
 // FILE, or standard input, has a line `field NAME SIZE ALIGNMENT` for each field, and a line
 // `group NAME FIELD...` for each group, with the most important group first. A field's line may end
 // with `as TYPE`, to give its type in C.
-data Options { file: cli.FileOrDash? }
+data Options {
+  file: cli.FileOrDash?,
+  header_name: Text?,  // print a C header for struct NAME, instead of the report
+}
 
-Options is cli.Cli { file as "FILE" }
+Options is cli.Cli { file as "FILE", header_name as "--header NAME" }
 
 // Prints the message on standard error, with any control characters escaped, and returns the code.
 fn report_error(exit_code: u8, message: Str) -> u8 {
@@ -29,7 +33,12 @@ fn main() -> u8 {
   }
 
   record = parse.parse(input) catch e { return report_error(1, e.message()) }
-  output = report.render(record, plan.plan(record))
+  chosen = plan.plan(record)
+  output = match options.header_name {
+    some(name) => header.render(name, record, chosen)
+    none => report.render(record, chosen)
+  }
+
   io.with_stdout(add => add(output)) catch e {
     return report_error(3, "the output is incomplete: {e}")
   }

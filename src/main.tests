@@ -125,6 +125,46 @@ test "a type isn't shown in the report, and a bad one is a mistake" with scenari
   })
 }
 
+test "a header declares each field and each gap, under a name that no field has" with scenarios {
+  input = """
+    field names 16 8 as const char * [2]
+    field padding_17 1 1
+    field grid 8 2 as uint16_t[ROWS][2]
+    field padding_17_ 3 1
+
+    """
+  stdout = """
+    /* Made by fieldgroups, for C11 to C23. Don't edit it: make it again. */
+    #ifndef FIELDGROUPS_table
+    #define FIELDGROUPS_table
+    #include <stddef.h>
+    #include <stdint.h>
+    #include <string.h>
+
+    /* size 32, alignment 8, padding 4 (the least possible) */
+    struct table \{
+      _Alignas(8) const char * names[2];
+      _Alignas(1) unsigned char padding_17[1];
+      unsigned char padding_17__[1];
+      _Alignas(2) uint16_t grid[ROWS][2];
+      _Alignas(1) unsigned char padding_17_[3];
+      unsigned char padding_29[3];
+    };
+
+    _Static_assert(sizeof(struct table) == 32 && _Alignof(struct table) == 8, "table has changed");
+    _Static_assert(offsetof(struct table, names) == 0 && sizeof(((struct table *)0)->names) == 16, "table.names has changed");
+    _Static_assert(offsetof(struct table, padding_17) == 16 && sizeof(((struct table *)0)->padding_17) == 1, "table.padding_17 has changed");
+    _Static_assert(offsetof(struct table, grid) == 18 && sizeof(((struct table *)0)->grid) == 8, "table.grid has changed");
+    _Static_assert(offsetof(struct table, padding_17_) == 26 && sizeof(((struct table *)0)->padding_17_) == 3, "table.padding_17_ has changed");
+
+    #endif
+
+    """
+  with_tool(() => {
+    expect run_command("--header table", input: input) == CommandResult { stdout }
+  })
+}
+
 test "a mistake in the record exits with 1, and one in the command with 2" with scenarios {
   with_tool(() => {
     expect run_command("", input: "field a 1 1\ngroup g b")

@@ -5,13 +5,8 @@ import ./plan { Plan }
 import ./record { Group, Record }
 
 pub fn render(record: Record, plan: Plan) -> Text {
-  layout = plan.layout
-  padding = layout.size - record.field_bytes()
-  var out = "size {layout.size}, alignment {layout.align}, padding {padding}"
-  out.add(
-    if plan.is_smallest { " (the least possible)\n\n" } else { " (less may be possible)\n\n" }
-  )
-  add_fields(edit out, record, layout)
+  var out = "{summary(record, plan)}\n\n"
+  add_fields(edit out, record, plan.layout)
   if not record.groups.is_empty() { out.add("\n") }
   for rank, outcome in plan.outcomes {
     add_group(edit out, record, record.groups[rank], outcome.ranges)
@@ -19,6 +14,13 @@ pub fn render(record: Record, plan: Plan) -> Text {
   }
 
   out
+}
+
+pub fn summary(record: Record, plan: Plan) -> Text {
+  layout = plan.layout
+  padding = layout.size - record.field_bytes()
+  verdict = if plan.is_smallest { "the least possible" } else { "less may be possible" }
+  "size {layout.size}, alignment {layout.align}, padding {padding} ({verdict})"
 }
 
 // Adds a table with a row for each field, and for each gap.
