@@ -23,3 +23,32 @@ test "anything else isn't a type" {
   for text in bad_words { expect declared(text) == "refused" }
   for bounds in bad_bounds[..] + bad_spaces { expect declared("int{bounds}") == "refused" }
 }
+
+test name_fault {
+  "_x9"           => none
+  "Int"           => none
+  "integer"       => none
+  "class"         => none
+  "asm"           => none
+  ""              => :not_a_word
+  "next-hop"      => :not_a_word
+  "a$"            => :not_a_word
+  "größe"         => :not_a_word
+  "2fast"         => :leading_digit
+  "auto"          => :keyword
+  "_Thread_local" => :keyword
+  "alignas"       => :keyword
+  "typeof_unqual" => :keyword
+  "_Decimal64"    => :keyword
+}
+
+test suffix_fault {
+  "2nd"      => none
+  "default"  => none
+  "on-reset" => :not_a_word
+  "a*/b"     => :not_a_word
+}
+
+test "C11 has 44 keywords, and C23 has 15 more" {
+  expect c11_keywords.words().count() == 44 and keywords.size == 59
+}

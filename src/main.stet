@@ -4,6 +4,7 @@
 import cli
 import io
 import system
+import ./c_syntax { name_fault }
 import ./header
 import ./parse
 import ./plan
@@ -28,11 +29,18 @@ fn report_error(exit_code: u8, message: Str) -> u8 {
 
 fn main() -> u8 {
   options = cli.read<Options>("fieldgroups") catch e { return cli.report(e) }
+  if options.header_name is some(name) and name_fault(name) is some(fault) {
+    return report_error(2, fault.message(name))
+  }
+
   input = io.reader_or_stdin(options.file?.path()).read_all() catch e {
     return report_error(2, "{e}")
   }
 
-  record = parse.parse(input) catch e { return report_error(1, e.message()) }
+  record = parse.parse(input, needs_c_names: options.header_name is not none) catch e {
+    return report_error(1, e.message())
+  }
+
   chosen = plan.plan(record)
   output = match options.header_name {
     some(name) => header.render(name, record, chosen)

@@ -165,6 +165,48 @@ test "a header declares each field and each gap, under a name that no field has"
   })
 }
 
+fn refusal(exit_code: u8, message: Str) -> CommandResult {
+  CommandResult { exit_code, stderr: "fieldgroups: {message}\n" }
+}
+
+test "a header needs names that C allows, and the report doesn't" with scenarios {
+  not_a_word = "can't be a name in a header: a name is made of ASCII letters, digits and _"
+  (input, message) = each(
+    (
+      "field id 4 4\nfield signed 1 1\ngroup all id signed\n",
+      "line 2: 'signed' can't be a name in a header: it's a keyword of C",
+    ),
+    (
+      "group all 3d\n\nfield 3d 4 4\n",
+      "line 3: '3d' can't be a name in a header: it begins with a digit",
+    ),
+    ("field id 4 4\nfield done 1 1\ngroup on-reset id done\n", "line 3: 'on-reset' {not_a_word}"),
+    ("field größe 4 4\n", "line 1: 'größe' {not_a_word}"),
+  )
+  with_tool(() => {
+    expect run_command("--header job", input: input) == refusal(1, message)
+    expect run_command("", input: input).exit_code == 0
+  })
+}
+
+test "a name with a control character is quoted with an escape" with scenarios {
+  with_tool(() => {
+    result = run_command("--header job", input: each("field a\u{1b} 1 1", "{pair}group a\u{1b} b"))
+    expect result.exit_code == 1 and result.stdout == ""
+    expect result.stderr.contains(`'a\x1b' can't be a name`)
+  })
+}
+
+test "a bad NAME exits with 2, whatever the record" with scenarios {
+  with_tool(() => {
+    expect run_command("--header 2fast", input: "field id 4 4\n")
+      == refusal(2, "'2fast' can't be a name in a header: it begins with a digit")
+    expect run_command("--header bool", input: "nonsense")
+      == refusal(2, "'bool' can't be a name in a header: it's a keyword of C")
+    expect run_command("pair --header").exit_code == 2
+  })
+}
+
 test "a mistake in the record exits with 1, and one in the command with 2" with scenarios {
   with_tool(() => {
     expect run_command("", input: "field a 1 1\ngroup g b")

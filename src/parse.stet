@@ -5,7 +5,7 @@
 //   group NAME FIELD...
 //
 // A # starts a comment. Groups are listed from the most important to the least.
-import ./c_syntax { CType, parse_type }
+import ./c_syntax { CType, NameFault, name_fault, parse_type, suffix_fault }
 import ./record { Alignment, Field, FieldId, FieldSize, Group, Record, max_bytes }
 
 pub type Mistake =
@@ -14,6 +14,7 @@ pub type Mistake =
   | malformed_field
   | empty_group
   | unprintable_name
+  | bad_c_name(Text, NameFault)
   | bad_size(Text)
   | bad_alignment(Text)
   | bad_type(Text)
@@ -39,6 +40,7 @@ fn Mistake.message(self) -> Text {
     :malformed_field => "expected 'field NAME SIZE ALIGNMENT'"
     :empty_group => "expected 'group NAME FIELD...', with at least one field"
     :unprintable_name => "a name can't contain a control character"
+    :bad_c_name(name, fault) => fault.message(name)
     :bad_size(word) => "a size is a number of bytes from 1 to 2^56, not '{word}'"
     :bad_alignment(word) => "an alignment is a power of two from 1 to 2^56, not '{word}'"
     :bad_type(text) => "expected a type such as 'char *' or 'int[ROWS][4]', but found '{text}'"
@@ -52,6 +54,7 @@ fn Mistake.message(self) -> Text {
 
 // The declarations that have been read so far.
 type Reader {
+  needs_c_names: Bool,
   record: Record = Record { fields: [], groups: [] },
   field_ids: Map<Text, FieldId> = Map(),
   group_names: Set<Text> = Set(),
@@ -61,8 +64,8 @@ type Reader {
   largest_align: Alignment = 1,
 }
 
-pub fn parse(input: [u8]) -> Record {
-  var reader = Reader {}, group_lines = List<(Int, Str)>(), number = 0
+pub fn parse(input: [u8], needs_c_names: Bool = false) -> Record {
+  var reader = Reader { needs_c_names }, group_lines = List<(Int, Str)>(), number = 0
   for bytes in lines(input.strip_prefix("\u{feff}") else input) {
     number += 1
     line = bytes.cut('#').0.utf8() else fail Invalid.on_line(number, :not_utf8)
@@ -91,6 +94,7 @@ fn Reader.add_field(edit self, line: Str) {
   words = line.words().list()
   [_, name, size_word, align_word, ..] = words else fail Mistake.malformed_field
   c_type = parse_ending(words[4..])
+  if @needs_c_names and name_fault(name) is some(fault) { fail Mistake.bad_c_name(name, fault) }
   check_name(name)
   if @field_ids.has(name) { fail Mistake.repeated_field(name) }
   size = parse_size(size_word) else fail Mistake.bad_size(size_word)
@@ -115,6 +119,7 @@ fn parse_ending(words: [Str]) -> CType? {
 fn Reader.add_group(edit self, line: Str) {
   words = line.words().list()
   [_, name, _, ..] = words else fail Mistake.empty_group
+  if @needs_c_names and suffix_fault(name) is some(fault) { fail Mistake.bad_c_name(name, fault) }
   check_name(name)
   if @group_names.has(name) { fail Mistake.repeated_group(name) }
 
