@@ -1,5 +1,6 @@
-// Writes a layout as a C header, which declares the record and stops the build if it changes.
-import ./layout { Layout }
+// Writes a layout as a C header, which declares the record, stops the build if it changes, and has
+// the block operations for each group.
+import ./layout { ByteRange, Layout }
 import ./plan { Plan }
 import ./record { Field, Record }
 import ./report
@@ -18,6 +19,17 @@ pub fn render(name: Str, record: Record, plan: Plan) -> Text {
     """
   add_declaration(edit out, name, record, plan.layout)
   add_assertions(edit out, name, record, plan.layout)
+  for rank, outcome in plan.outcomes {
+    group = record.groups[rank]
+    out.add("\n/* ")
+    report.add_group(edit out, record, group, outcome.ranges)
+    if outcome.conflict is some(conflict) { out.add("; {report.conflicts_with(record, conflict)}") }
+    out.add(" */\n")
+    add_clear(edit out, name, group.name, outcome.ranges)
+    add_copy(edit out, name, group.name, outcome.ranges)
+    add_equal(edit out, name, group.name, plan.layout.stretches(group.members))
+  }
+
   out.add("\n#endif\n")
   out
 }
@@ -55,4 +67,37 @@ fn add_assertions(edit out: Text, name: Str, record: Record, layout: Layout) {
     out.add(" && sizeof(((struct {name} *)0)->{field.name}) == {field.size}")
     out.add(", \"{name}.{field.name} has changed\");\n")
   }
+}
+
+fn add_clear(edit out: Text, name: Str, group_name: Str, ranges: [ByteRange]) {
+  out.add("static inline void {name}_clear_{group_name}(struct {name} *r) \{\n")
+  for range in ranges {
+    out.add("  memset((char *)r + {range.start}, 0, {range.size()});\n")
+  }
+
+  out.add("}\n")
+}
+
+fn add_copy(edit out: Text, name: Str, group_name: Str, ranges: [ByteRange]) {
+  out.add("static inline void {name}_copy_{group_name}")
+  out.add("(struct {name} *to, const struct {name} *from) \{\n")
+  for range in ranges {
+    start = range.start
+    out.add("  memcpy((char *)to + {start}, (const char *)from + {start}, {range.size()});\n")
+  }
+
+  out.add("}\n")
+}
+
+// Padding can differ between records whose fields are equal, so this can't use the group's ranges.
+fn add_equal(edit out: Text, name: Str, group_name: Str, stretches: [ByteRange]) {
+  out.add("static inline int {name}_equal_{group_name}")
+  out.add("(const struct {name} *a, const struct {name} *b) \{\n")
+  for index, stretch in stretches {
+    start = stretch.start
+    out.add(if index == 0 { "  return " } else { "\n    && " })
+    out.add("memcmp((const char *)a + {start}, (const char *)b + {start}, {stretch.size()}) == 0")
+  }
+
+  out.add(";\n}\n")
 }

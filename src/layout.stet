@@ -271,3 +271,17 @@ pub fn Layout.ranges(self, members: [FieldId]) -> List<ByteRange> {
 
   ranges
 }
+
+// Returns the longest stretches of these fields that have no other byte in them, not even padding.
+pub fn Layout.stretches(self, members: [FieldId]) -> List<ByteRange> {
+  var stretches = List<ByteRange>()
+  for bytes in members.map(id => @bytes[id]).sorted_by(field => field.start) {
+    if edit stretches.last() is some(last) and last.end == bytes.start {
+      last.end = bytes.end
+    } else {
+      stretches.push(bytes)
+    }
+  }
+
+  stretches
+}

@@ -30,3 +30,10 @@ test "a range spans the padding between its fields, but none around them" {
   expect pairs(layout.ranges([0, 1])) == [(0, 16)]
   expect pairs(layout.ranges([0, 2, 3])) == [(0, 1), (16, 23)]
 }
+
+test "a stretch ends at padding or at another field, and nowhere else" {
+  layout = Layout(sample_fields(), [1, 2, 0, 3])
+  expect pairs(layout.stretches([0, 1, 2, 3])) == [(0, 11), (12, 15)]
+  expect pairs(layout.stretches([0, 1])) == [(0, 8), (10, 11)]
+  expect pairs(layout.stretches([3])) == [(12, 15)]
+}

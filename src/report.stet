@@ -10,6 +10,7 @@ pub fn render(record: Record, plan: Plan) -> Text {
   if not record.groups.is_empty() { out.add("\n") }
   for rank, outcome in plan.outcomes {
     add_group(edit out, record, record.groups[rank], outcome.ranges)
+    out.add("\n")
     if outcome.conflict is some(conflict) { add_conflict(edit out, record, conflict) }
   }
 
@@ -42,19 +43,23 @@ fn add_row(edit out: Text, width: Int, cells: [Str], name: Str) {
   out.add("{name}\n")
 }
 
-fn add_group(edit out: Text, record: Record, group: Group, ranges: [ByteRange]) {
+// Adds the group's line, without its line break.
+pub fn add_group(edit out: Text, record: Record, group: Group, ranges: [ByteRange]) {
   out.add("group {group.name}: {if ranges.size == 1 { "whole" } else { "split" }}, bytes")
   for range in ranges { out.add(" {range.start}..{range.end}") }
 
   field_bytes = group.members.sum(id => record.fields[id].size)
   padding = ranges.sum(range => range.size()) - field_bytes
   if padding > 0 { out.add(", including {padding} of padding") }
-  out.add("\n")
+}
+
+pub fn conflicts_with(record: Record, conflict: Conflict) -> Text {
+  rivals = conflict.rivals.map(rival => record.groups[rival].name[..])
+  "conflicts with {listed(rivals, "and")}"
 }
 
 fn add_conflict(edit out: Text, record: Record, conflict: Conflict) {
-  rivals = conflict.rivals.map(rival => record.groups[rival].name[..])
-  out.add("  conflicts with {listed(rivals, "and")}\n")
+  out.add("  {conflicts_with(record, conflict)}\n")
 
   fields = conflict.ties.map(tie => record.fields[tie.avoided].name[..])
   out.add("  one of {listed(fields, "and")} must lie between the other two, but\n")
