@@ -3,13 +3,13 @@ import random
 import ./brute_force { has_order }
 import ./parse { parse }
 import ./plan { plan }
-import ./record { FieldId, Group, Record }
+import ./record { Field, FieldId, Group, Record }
 import ./report { render }
 import ./samples { random_fields, random_record }
 
 // Writes the record as a user would, with the groups' lines scattered among the fields'.
-fn description(edit rng: random.Rng, record: Record) -> Text {
-  var lines = record.fields.map(field => "field {field.name} {field.size} {field.align}"), at = 0
+pub fn description(edit rng: random.Rng, record: Record) -> Text {
+  var lines = record.fields.map(field => field_line(field)), at = 0
   for group in record.groups {
     var names = group.members.map(id => record.fields[id].name)
     rng.shuffle(edit names)
@@ -21,6 +21,12 @@ fn description(edit rng: random.Rng, record: Record) -> Text {
   lines.join("\n")
 }
 
+fn field_line(field: Field) -> Text {
+  line = "field {field.name} {field.size} {field.align}"
+  c_type = field.c_type else return line
+  "{line} as {c_type.words}{c_type.bounds}"
+}
+
 fn field_named(record: Record, name: Str) -> FieldId {
   FieldId(record.fields.find_where(field => field.name == name) else panic("no field is {name}"))
 }
@@ -29,7 +35,7 @@ fn group_named(record: Record, name: Str) -> Int {
   record.groups.find_where(group => group.name == name) else panic("no group is {name}")
 }
 
-fn between(line: Str, prefix: Str, suffix: Str) -> Str {
+pub fn between(line: Str, prefix: Str, suffix: Str) -> Str {
   line.strip_prefix(prefix)?.strip_suffix(suffix) else panic("'{line}' isn't '{prefix}…{suffix}'")
 }
 
@@ -43,10 +49,10 @@ fn names_in(list: Str, conjunction: Str) -> List<Str> {
 }
 
 // A row of the table. Padding has no field.
-type Row { start: Int, end: Int, field: FieldId? }
+pub data Row { start: Int, end: Int, field: FieldId? }
 
 // Checks that the rows account for every byte, and give each field once, as it was declared.
-fn read_table(record: Record, table: Str) -> List<Row> {
+pub fn read_table(record: Record, table: Str) -> List<Row> {
   lines = table.lines()
   expect lines[0].words().list().join(" ") == "offset size align field"
 
