@@ -36,19 +36,46 @@ def numbers(text):
     return [int(digits) for digits in re.findall(r"\d+", text)]
 
 
-def check(title, count, groups, split_count=None, rival_count=None):
+def check_header(title, header, report, groups):
+    """The members, and each group's blocks, have to be the ones that the report's table gives."""
+    table = re.findall(r"^ *(\d+) +(\d+) +\d*  (\S+)$", report, re.M)
+    members = [(name.replace("(padding)", f"padding_{at}"), size) for at, size, name in table]
+    assert re.findall(r"^  .*unsigned char (\w+)\[(\d+)\];$", header, re.M) == members, title
+    field_rows = [(name, at, size) for at, size, name in table if name != "(padding)"]
+    assert re.findall(r", (f\d+)\) == (\d+) && .* == (\d+),", header) == field_rows, title
+
+    bytes_of = {int(name[1:]): (int(at), int(at) + int(size)) for name, at, size in field_rows}
+    lines = re.findall(r"^group .*", report, re.M)
+    for group, line, section in zip(groups, lines, header.split("\n\n")[3:-1], strict=True):
+        assert section.startswith(f"/* {line}"), title
+        ranges = [(int(start), int(end)) for start, end in re.findall(r"(\d+)\.\.(\d+)", line)]
+        assert blocks(r"r \+ (\d+), 0, (\d+)", section) == ranges, title
+        assert blocks(r"to \+ (\d+), .*from \+ \1, (\d+)", section) == ranges, title
+        starts, ends = map(set, zip(*(bytes_of[id] for id in group)))
+        stretches = list(zip(sorted(starts - ends), sorted(ends - starts)))
+        assert blocks(r"a \+ (\d+), .*b \+ \1, (\d+)", section) == stretches, title
+
+
+def blocks(pattern, section):
+    return [(int(at), int(at) + int(size)) for at, size in re.findall(pattern, section)]
+
+
+# Each run takes a second or two. Work that had become quadratic would take far longer.
+def run(lines, *args):
+    return subprocess.run(
+        [os.environ["PROGRAM"], *args], input="\n".join(lines), stdout=subprocess.PIPE, text=True,
+        check=True, timeout=60,
+    ).stdout
+
+
+def check(title, count, groups, split_count=None, rival_count=None, with_header=False):
     fields = [(rng.randint(1, 24), rng.choice([1, 2, 4, 8])) for _ in range(count)]
     lines = [f"field f{id} {size} {align}" for id, (size, align) in enumerate(fields)]
     rng.shuffle(lines)
     for rank, members in enumerate(groups):
         lines.append(f"group g{rank} " + " ".join(f"f{id}" for id in members))
 
-    # Each of these takes a second or two. Work that had become quadratic would take far longer.
-    report = subprocess.run(
-        [os.environ["PROGRAM"]], input="\n".join(lines), stdout=subprocess.PIPE, text=True,
-        check=True, timeout=60,
-    ).stdout
-
+    report = run(lines)
     rows = re.findall(r"^ *(\d+) +\d+ +\d+  f(\d+)$", report, re.M)
     order = [int(id) for _, id in rows]
     assert sorted(order) == list(range(count)), title
@@ -83,6 +110,8 @@ def check(title, count, groups, split_count=None, rival_count=None):
             assert len(rivals) == rival_count, title
     assert split_count in (None, len(groups) - len(whole)), title
     check_reasons(title, report, groups)
+    if with_header:
+        check_header(title, run(lines, "--header", "s"), report, groups)
 
 
 def random_groups(count, group_count, size):
@@ -93,9 +122,9 @@ n = 100_000
 ring = [[id, (id + 1) % n] for id in range(n)]
 rng.shuffle(ring)
 check("one conflict that takes every group", n, ring, split_count=1, rival_count=n - 1)
-check("random groups", n, random_groups(n, n, 4))
+check("random groups", n, random_groups(n, n, 4), with_header=True)
 check("every group has one field", n, [[0, id] for id in range(1, n)], n - 3, 2)
-check("huge rivals", n, [range(n // 2), range(n // 4, n)] + random_groups(n, n, 2))
+check("huge rivals", n, [range(n // 2), range(n // 4, n)] + random_groups(n, n, 2), with_header=True)
 check("deep nesting", 2000, [range(size) for size in range(2, 2001)] + random_groups(2000, 20_000, 3))
 windows = [range(first, first + 300) for first in range(4700)]
 check("long conflicts in a crowd", 5000, windows + [[0, 4998]] * 2000, split_count=2000)
