@@ -175,8 +175,17 @@ pub data Slot { bytes: ByteRange, field: FieldId? }
 
 // Divides the whole record into its fields and the gaps around them, by ascending offset.
 pub fn Layout.slots(self) -> List<Slot> {
+  claim are_end_to_end(result, @size)
+  claim result.filter_map(slot => slot.field) == @order
+  claim every slot in result { @has_slot(slot) }
+
   var slots = List<Slot>(), end = 0
-  for id in @order {
+  for position, id in @order {
+    invariant end == if position == 0 { 0 } else { @bytes[@order[position - 1]].end }
+    invariant are_end_to_end(slots, end)
+    invariant slots.filter_map(slot => slot.field) == @order[..position]
+    invariant every slot in slots { @has_slot(slot) }
+
     bytes = @bytes[id]
     add_gap(edit slots, end, bytes.start)
     slots.push(Slot { bytes, field: id })
@@ -190,6 +199,23 @@ pub fn Layout.slots(self) -> List<Slot> {
 fn add_gap(edit slots: List<Slot>, start: Int, end: Int) {
   if start < end {
     slots.push(Slot { bytes: ByteRange { start, end }, field: none })
+  }
+}
+
+// Whether the slots lead from byte 0 to `end`, with each starting just where the one before ends.
+spec fn are_end_to_end(slots: [Slot], end: Int) -> Bool {
+  end == (if slots.size == 0 { 0 } else { slots[slots.size - 1].bytes.end })
+    and every at, slot in slots {
+      slot.bytes.start < slot.bytes.end
+        and slot.bytes.start == if at == 0 { 0 } else { slots[at - 1].bytes.end }
+    }
+}
+
+// Whether the slot has just its field's bytes, or else has no byte of any field.
+spec fn Layout.has_slot(self, slot: Slot) -> Bool {
+  match slot.field {
+    some(id) => id < @bytes.size and slot.bytes == @bytes[id]
+    none => every field in @bytes { slot.bytes.is_apart_from(field) }
   }
 }
 
@@ -274,14 +300,46 @@ pub fn Layout.ranges(self, members: [FieldId]) -> List<ByteRange> {
 
 // Returns the longest stretches of these fields that have no other byte in them, not even padding.
 pub fn Layout.stretches(self, members: [FieldId]) -> List<ByteRange> {
-  var stretches = List<ByteRange>()
-  for bytes in members.map(id => @bytes[id]).sorted_by(field => field.start) {
-    if edit stretches.last() is some(last) and last.end == bytes.start {
-      last.end = bytes.end
+  claim every byte: Int {
+    has_byte(result, byte) == any id in members { @bytes[id].start <= byte < @bytes[id].end }
+  }
+
+  claim ascend_with_gaps(result)
+
+  join_touching(members.map(id => @bytes[id]).sorted_by(field => field.start))
+}
+
+fn join_touching(sorted: [ByteRange]) -> List<ByteRange> {
+  proved require every range in sorted { range.start < range.end }
+  proved require every i in 1..sorted.size { sorted[i - 1].start <= sorted[i].start }
+  claim every byte: Int { has_byte(result, byte) == has_byte(sorted, byte) }
+  claim ascend_with_gaps(result)
+
+  var joined = List<ByteRange>()
+  for at, range in sorted {
+    invariant every byte: Int { has_byte(joined, byte) == has_byte(sorted[..at], byte) }
+    invariant ascend_with_gaps(joined)
+    invariant if joined.size > 0 {
+      at > 0 and joined[joined.size - 1].start <= sorted[at - 1].start
+    }
+
+    if edit joined.last() is some(last) and range.start <= last.end {
+      last.end = max(last.end, range.end)
     } else {
-      stretches.push(bytes)
+      joined.push(range)
     }
   }
 
-  stretches
+  joined
+}
+
+spec fn has_byte(ranges: [ByteRange], byte: Int) -> Bool {
+  any range in ranges { range.start <= byte < range.end }
+}
+
+// Whether no range is empty, and the ranges ascend with at least a byte between each two.
+spec fn ascend_with_gaps(ranges: [ByteRange]) -> Bool {
+  every later, range in ranges {
+    range.start < range.end and every earlier in 0..later { ranges[earlier].end < range.start }
+  }
 }
