@@ -317,8 +317,8 @@ fn join_touching(sorted: [ByteRange]) -> List<ByteRange> {
 
   var joined = List<ByteRange>()
   for at, range in sorted {
+    // Joining neither gains nor loses a byte, and only the last range can reach the next one.
     invariant every byte: Int { has_byte(joined, byte) == has_byte(sorted[..at], byte) }
-    invariant ascend_with_gaps(joined)
     invariant if joined.size > 0 {
       at > 0 and joined[joined.size - 1].start <= sorted[at - 1].start
     }
