@@ -1,27 +1,32 @@
 # Notes
 
 ## Open questions about the spec
-- **Do the words that only some compilers reserve count as keywords?** Taken to mean the 59 in the lists of C11, C17 and C23 themselves. So `asm`, and `_Float32` from an optional annex of C23, are accepted as names, and a compiler may then refuse the header.
+- **What should happen if the kept groups don't let my `first` field come first?** With groups `a b` and `b c`, `first b` can only be obeyed by splitting one of them, which rule 3 and SPEC.md forbid, and ignoring it would break rule 12. So the record is refused, however low those groups rank: exit code 1, nothing on standard output, and a message with the `first` line's number and the groups in the way. If `first` should outrank groups instead, rules 3 and 4 have to change, and the report needs a way to give it as a split's reason.
 
 ## Rules that must always hold
 1. Every field is placed once, at a multiple of its alignment, inside the record, and shares no byte with another.
 2. A group's ranges contain all of its fields and no byte of any other field. Each starts and ends with a field of the group, and no two overlap.
 3. A group is split only if it can't be kept whole alongside the higher-ranked groups that were kept. Every other group has exactly one range.
 4. The conflicting set of a split group names only higher-ranked groups that were kept. They really do rule it out, and wouldn't if any one of them were dropped.
-5. Saving padding never splits a group, and if a size is called the least possible, no smaller layout keeps the same groups whole.
-6. If the order that I listed already keeps the same groups whole, I never get a larger record than that.
+5. Saving padding never splits a group, and if a size is called the least possible, no smaller layout keeps the same groups whole and begins with my `first` field, if I named one.
+6. If the order that I listed already keeps the same groups whole, and begins with my `first` field if I named one, I never get a larger record than that.
 7. The record's alignment is the largest of its fields', and its size is a multiple of it, so that records can form an array.
 8. Every line of the report is true of the input, including the amounts of padding and the reason for each split.
 9. A header's equal reads every byte of its group's fields and no other byte. Its clear and copy write every byte of them and no byte of any other field.
 10. The header has the report's layout, and its members account for every byte, so inserting a field anywhere stops my build.
 11. Types never change the layout or the report.
+12. Whenever a layout is printed, the field that I put first is at offset 0.
+13. A record with no `first` line gets the same report and header as it did before there was such a line.
 
 ## Other rules
 - A range may span padding. Nothing is done to move that padding out of a group, even where it would cost no bytes.
 - A split group needn't get the fewest ranges of any layout.
 - A conflicting set is small enough if it has no group to spare, even if a set with fewer groups exists.
 - The search for less padding is bounded, so a size that isn't called the least may be larger than it has to be.
-- The listed order is kept as it is, unless another is smaller or keeps another group whole.
+- The listed order is kept as it is, unless another is smaller or keeps another group whole, or it doesn't begin with the `first` field.
+- `first FIELD` may stand anywhere in the record, and adds no line to the report or the header. It's a mistake if it has no name, several, or one that no field has, or if it's the second such line.
+- A `first` line never changes which groups are whole, and such a record gets its least size as reliably as any other.
+- The groups that are named when a `first` line is refused are kept ones. They really do rule it out, and wouldn't if any one of them were dropped.
 - The record starts at a multiple of its alignment, and its size is rounded up to the next one, as in C.
 - A size is at least 1 and needn't be a multiple of the alignment, which is a power of two. There are no bit fields.
 - A record is refused if it has no fields, or if its size could exceed 2^56 bytes with the most padding before every field.
@@ -30,5 +35,6 @@
 - A group may name a field that's declared below it. It's refused if it's empty or names a field twice.
 - A field's line may end with `as TYPE`. Anything else after the alignment is a mistake, with or without `--header`. Only a type's first word has to begin with a letter or `_`, and any run of spaces or tabs counts as one space.
 - With `--header NAME`, names have only ASCII letters, digits and `_`. NAME and a field's name can't begin with a digit or be a keyword, but a group's can. NAME is checked before the record is read.
+- The keywords are only the 59 in the lists of C11, C17 and C23 themselves, so `asm` and `_Float32` are accepted as names.
 - In a header, each gap is a member named `padding_OFFSET`, with `_` added until no field has that name.
 - Clear and copy make one block operation for each of a group's ranges. Equal makes one comparison for each longest stretch of its fields with no other byte between them. All go by ascending offset.
