@@ -31,7 +31,8 @@ type Arranger {
   is_best: Bool = true,
 }
 
-pub fn arrange(tree: Tree, fields: [Field]) -> Arrangement {
+// If a field has to come first, the tree has to keep all the others together.
+pub fn arrange(tree: Tree, fields: [Field], first: FieldId? = none) -> Arrangement {
   var arranger = Arranger {
     parts: List.filled_by(tree.node_count(), node => {
       Part([if node < fields.size { Shape.of(fields[node]) } else { empty_shape }])
@@ -41,13 +42,31 @@ pub fn arrange(tree: Tree, fields: [Field]) -> Arrangement {
     exact_starts: (search_budget / fields.size / 2).clamp(fewest_starts, most_starts),
   }
 
-  for node in reverse inner_nodes(tree) { arranger.arrange_node(tree, node) }
-  Arrangement { order: arranger.field_order(tree), is_best: arranger.is_best }
+  // Each top's start is known by its turn, so its whole budget goes to that one start.
+  var order = List<FieldId>(), offset = 0
+  for top in tops(tree, first) {
+    for node in reverse inner_nodes(tree, top) {
+      arranger.arrange_node(tree, node, known_start: if node == top { offset } else { none })
+    }
+
+    order.append(arranger.field_order(tree, top, offset))
+    offset = arranger.parts[top].end(offset)
+  }
+
+  Arrangement { order, is_best: arranger.is_best }
 }
 
-// Returns the nodes that have children, each before its children.
-fn inner_nodes(tree: Tree) -> List<NodeId> {
-  var nodes = List<NodeId>(), stack: List<NodeId> = [tree.root]
+// Returns subtrees that have to follow each other in this order, and between them have every field.
+// If all the fields but one stay together, the root is a chain or a pair with that one at an end.
+fn tops(tree: Tree, first: FieldId?) -> List<NodeId> {
+  if first is none or first == tree.root { return [tree.root] }
+  children = tree.children(tree.root)
+  if first == children[0] { children } else { children.reversed() }
+}
+
+// Returns the nodes from `top` down that have children, each before its children.
+fn inner_nodes(tree: Tree, top: NodeId) -> List<NodeId> {
+  var nodes = List<NodeId>(), stack: List<NodeId> = [top]
   while stack.pop() is some(node) {
     if tree.kind(node) is :leaf { continue }
     nodes.push(node)
@@ -57,16 +76,16 @@ fn inner_nodes(tree: Tree) -> List<NodeId> {
   nodes
 }
 
-fn Arranger.arrange_node(edit self, tree: Tree, node: NodeId) {
+fn Arranger.arrange_node(edit self, tree: Tree, node: NodeId, known_start: Int?) {
   children = tree.children(node)
   var align: Alignment = 1
   for child in children { align = max(align, @parts[child].align()) }
 
-  last_start = if node == tree.root { 0 } else { align - 1 }
+  (first_start, last_start) = (known_start else 0, known_start else (align - 1))
   packer = if tree.kind(node) is :free { some(Packer(@parts, children)) } else { none }
-  budget = @states_per_field * children.size / min(last_start + 1, most_starts)
+  budget = @states_per_field * children.size / min(last_start - first_start + 1, most_starts)
 
-  var shapes = List<Shape>(), start = 0
+  var shapes = List<Shape>(), start = first_start
   while start <= last_start {
     Packing { order, is_best } = match packer {
       some(free) => free.pack(start, budget)
@@ -104,8 +123,8 @@ fn Arranger.shape_of(self, nodes: [NodeId], start: Int) -> Shape {
   shape
 }
 
-fn Arranger.field_order(self, tree: Tree) -> List<FieldId> {
-  var order = List<FieldId>(), stack: List<NodeId> = [tree.root], offset = 0
+fn Arranger.field_order(self, tree: Tree, top: NodeId, start: Int) -> List<FieldId> {
+  var order = List<FieldId>(), stack: List<NodeId> = [top], offset = start
   while stack.pop() is some(node) {
     part = @parts[node]
     if tree.kind(node) is :leaf {

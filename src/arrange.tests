@@ -1,5 +1,5 @@
 import random
-import ./brute_force { end_of, keep_by_rank, random_sets }
+import ./brute_force { all_but, end_of, keep_by_rank, random_sets }
 import ./least_size { least_end }
 import ./orderings { Orderings }
 import ./record { FieldSize }
@@ -119,4 +119,38 @@ test "in a huge record, where more starts are skipped, an order that's called th
   expect orderings.keep_together([0, 1, 2, 3, 4, 5, 6])
   Arrangement { order, is_best } = arrange(orderings.tree, fields)
   expect not is_best or end_of(fields, order) == fields.sum(field => field.size)
+}
+
+test "an order begins with the first field, and if it's called the best of those it is" (
+  seed: u64,
+) {
+  var rng = random.new(seed)
+  count = 1 + rng.below(7)
+  largest_align = 1 << rng.below(11)
+  fields = random_fields(edit rng, count, largest_align)
+  sets = random_sets(edit rng, count, rng.below(5))
+  (_, orders) = keep_by_rank(count, sets)
+  first = orders[rng.below(orders.size)][0]
+  var orderings = Orderings(count)
+  for set in sets { _ = orderings.keep_together(set) }
+  expect orderings.keep_together(all_but(count, first))
+
+  allowed = orders.filter(order => order[0] == first)
+  Arrangement { order, is_best } = arrange(orderings.tree, fields, first)
+  expect allowed.has(order)
+  expect is_best or largest_align > 64
+  if is_best {
+    expect end_of(fields, order) == allowed.map(other => end_of(fields, other)).min()
+  }
+}
+
+test "no start is skipped after the first field, even at the alignment of a page" {
+  // The small fields can fill the gap exactly, whichever of 127 the first field leaves.
+  var fields = List.filled_by(8, id => Field { name: "f", size: FieldSize(1 << id), align: 1 })
+  fields[7].align = 4096
+  fields.push(Field { name: "first", size: FieldSize(4096 - each(1, 85, 127)), align: 1 })
+  var orderings = Orderings(9)
+  expect orderings.keep_together(all_but(9, 8))
+  Arrangement { order, is_best } = arrange(orderings.tree, fields, first: 8)
+  expect is_best and order[0] == 8 and end_of(fields, order) == fields.sum(field => field.size)
 }

@@ -17,6 +17,11 @@ pub fn is_together(order: [u32], members: [u32]) -> Bool {
   order[first..first + members.size].all(item => members.has(item))
 }
 
+// Returns the numbers below `count`, except one.
+pub fn all_but(count: Int, left_out: u32) -> List<u32> {
+  List.filled_by(count, item => u32(item)).filter(item => item != left_out)
+}
+
 // Returns where the last field ends, if they're placed in this order.
 pub fn end_of(fields: [Field], order: [u32]) -> Int {
   var end = 0
