@@ -41,7 +41,7 @@ fn main() -> u8 {
     return report_error(1, e.message())
   }
 
-  chosen = plan.plan(record)
+  chosen = plan.plan(record) catch e { return report_error(1, report.refusal(record, e)) }
   output = match options.header_name {
     some(name) => header.render(name, record, chosen)
     none => report.render(record, chosen)

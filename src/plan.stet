@@ -5,7 +5,7 @@ import ./evidence { find_evidence }
 import ./layout { ByteRange, Layout, little_padding_is_least }
 import ./orderings { Orderings }
 import ./overlaps { Overlaps }
-import ./record { FieldId, Group, Rank, Record, packed_size }
+import ./record { FieldId, First, Group, Rank, Record, packed_size }
 import ./rivals { find_rivals }
 
 part proofs/plan
@@ -19,30 +19,48 @@ pub data Plan {
   // By rank.
   outcomes: List<Outcome>,
 
-  // Whether it's certain that no smaller layout keeps the same groups whole.
+  // Whether it's certain that no smaller layout keeps the same groups whole, and begins with any
+  // field that has to come first.
   is_smallest: Bool,
 }
 
+// The first field can't come first unless one of these groups is split, and all of them are kept.
+pub data Blocked { first: First, rivals: List<Rank> }
+
+// A first field never costs a group. If the kept ones don't let it come first, there's no plan.
 pub fn plan(record: Record) -> Plan {
-  claim result.layout.holds(record.fields) and result.layout.is_aligned_for(record.fields)
-  claim result.outcomes.size == record.groups.size
-  claim every rank, group in record.groups {
-    result.layout.is_covered(group.members, result.outcomes[rank].ranges)
-      and result.layout.is_fitted(group.members, result.outcomes[rank].ranges)
+  claim if record.first is none { succeeds }
+  claim if succeeds {
+    result.layout.holds(record.fields) and result.layout.is_aligned_for(record.fields)
   }
 
-  claim if result.layout.size - record.fields.sum(field => field.size) < result.layout.align {
+  claim if succeeds { result.outcomes.size == record.groups.size }
+  claim if succeeds {
+    every rank, group in record.groups {
+      result.layout.is_covered(group.members, result.outcomes[rank].ranges)
+        and result.layout.is_fitted(group.members, result.outcomes[rank].ranges)
+    }
+  }
+
+  claim if succeeds
+      and result.layout.size - record.fields.sum(field => field.size) < result.layout.align {
     result.is_smallest and result.layout.is_least_of_all(record.fields)
   }
 
-  claim if is_whole_as_listed(record, result.outcomes) {
+  claim if succeeds and record.may_begin_with(0) and is_whole_as_listed(record, result.outcomes) {
     is_listed_or_smaller(result.layout, record)
   }
 
   // These hold because every plan is checked before it's returned.
-  claim every rank in 0..record.groups.size { is_whole_or_ruled_out(record, result.outcomes, rank) }
-  claim every outcome in result.outcomes {
-    if outcome.conflict is none { outcome.ranges.size == 1 } else { outcome.ranges.size > 1 }
+  claim if succeeds and record.first is some(first) { result.layout.bytes[first.field].start == 0 }
+  claim if succeeds {
+    every rank in 0..record.groups.size { is_whole_or_ruled_out(record, result.outcomes, rank) }
+  }
+
+  claim if succeeds {
+    every outcome in result.outcomes {
+      if outcome.conflict is none { outcome.ranges.size == 1 } else { outcome.ranges.size > 1 }
+    }
   }
 
   var orderings = Orderings(record.fields.size), is_kept = List<Bool>()
@@ -53,8 +71,20 @@ pub fn plan(record: Record) -> Plan {
     orderings.forget_history()
   }
 
-  arrangement = arrange(orderings.tree, record.fields)
+  // A field is at one end just if all the others are together, and any order can be reversed.
+  if record.first is some(first) {
+    others = all_others(record, first.field)
+    if not orderings.keep_together(others.members) {
+      fail Blocked { first, rivals: rivals_of(others, record) }
+    }
+  }
+
+  arrangement = arrange(orderings.tree, record.fields, record.first?.field)
   layout = listed_or(Layout(record.fields, arrangement.order), record, is_kept)
+  if record.first is some(first) and layout.bytes[first.field].start != 0 {
+    panic("the first field is at offset 0")
+  }
+
   is_smallest = has_no_padding_to_save(layout, record) or arrangement.is_best
   outcomes = outcomes_in(layout, record, is_kept, blockers)
   for rank in 0..outcomes.size {
@@ -68,6 +98,19 @@ pub fn plan(record: Record) -> Plan {
   }
 
   Plan { layout, outcomes, is_smallest }
+}
+
+fn all_others(record: Record, field: FieldId) -> Group {
+  members =
+    List.filled_by(record.fields.size - 1, id => FieldId(if id < field { id } else { id + 1 }))
+  Group { name: "", members }
+}
+
+// Returns the conflicting set that the group would have if it ranked last. It has to have one.
+fn rivals_of(group: Group, record: Record) -> List<Rank> {
+  extended = Record { fields: record.fields, groups: record.groups + [group] }
+  outcomes = plan(extended).outcomes
+  outcomes[record.groups.size].conflict?.rivals else panic("the kept groups rule this one out")
 }
 
 fn has_no_padding_to_save(layout: Layout, record: Record) -> Bool {
@@ -147,15 +190,18 @@ fn outcomes_in(
   outcomes
 }
 
-// Prefers the order that the programmer listed, unless it's larger or splits a kept group.
+// Prefers the order that the programmer listed, unless it begins with the wrong field, is larger or
+// splits a kept group.
 fn listed_or(take arranged: Layout, record: Record, is_kept: [Bool]) -> Layout {
   proved require is_kept.size == record.groups.size
   proved require arranged.holds(record.fields) and arranged.is_aligned_for(record.fields)
   claim result.holds(record.fields) and result.is_aligned_for(record.fields)
-  claim if every rank, group in record.groups { not is_kept[rank] or group.is_whole_as_listed() } {
+  claim if record.may_begin_with(0)
+      and every rank, group in record.groups { not is_kept[rank] or group.is_whole_as_listed() } {
     is_listed_or_smaller(result, record)
   }
 
+  if not record.may_begin_with(0) { return arranged }
   listed = Layout(record.fields, List.filled_by(record.fields.size, id => FieldId(id)))
   prove listed.order.map(id => record.fields[id]) == record.fields
   if listed.size > arranged.size { return arranged }

@@ -1,10 +1,10 @@
 import random
-import ./brute_force { end_of, has_order, is_together, keep_by_rank }
+import ./brute_force { all_but, end_of, has_order, is_together, keep_by_rank }
 import ./least_size { can_fit, least_size }
 import ./parse { parse }
 import ./record { Field, Group }
 import ./samples {
-  jigsaw_record, ordinary_record, random_fields, random_record, relisted, roomy_record,
+  jigsaw_record, ordinary_record, random_fields, random_record, relisted, roomy_record, with_first,
 }
 
 fn whole_groups(record: Record, layout: Layout) -> List<Bool> {
@@ -251,4 +251,56 @@ test "a split without a good reason is caught" {
   expect not is_justified(record, unexplained, 2)
   expect not is_justified(record, outranking, 1)
   expect not is_justified(record, blaming_a_split, 2)
+}
+
+test "a small record with a first field agrees with trying every order" (seed: u64) {
+  var rng = random.new(seed)
+  field_count = 1 + rng.below(7)
+  record = random_record(edit rng, field_count, rng.below(7))
+  (is_kept, orders) = keep_by_rank(field_count, record.groups.map(group => group.members))
+  for first in 0..field_count {
+    allowed = orders.filter(order => order[0] == first)
+    if allowed.is_empty() {
+      expect plan(with_first(record, first)) fails Blocked { .. }
+      continue
+    }
+
+    Plan { layout, is_smallest, .. } = plan(with_first(record, first))
+    expect layout.bytes[first].start == 0 and whole_groups(record, layout) == is_kept
+
+    size_of = allowed.map(order => end_of(record.fields, order).round_up(layout.align))
+    expect is_smallest and layout.size == size_of.min()
+    if allowed.find_where(order => order.is_sorted()) is some(listed) {
+      expect (layout.order == allowed[listed]) == (layout.size == size_of[listed])
+    }
+  }
+}
+
+test "a first field keeps the same groups whole, or is refused for kept ones that are all needed" (
+  seed: u64,
+) {
+  var rng = random.new(seed)
+  field_count = 3 + rng.below(20)
+  record = random_record(edit rng, field_count, rng.below(25))
+  is_kept = whole_groups(record, plan(record).layout)
+  first = rng.below(field_count)
+  Plan { layout, .. } = plan(with_first(record, first)) catch blocked {
+    expect blocked.rivals.all(rival => is_kept[rival])
+    others = all_but(field_count, FieldId(first))
+    sets = blocked.rivals.map(rival => record.groups[rival].members) + [others]
+    expect not has_order(field_count, sets)
+    for dropped in 0..blocked.rivals.size {
+      expect has_order(field_count, sets[..dropped].list() + sets[dropped + 1..])
+    }
+
+    return
+  }
+
+  expect layout.bytes[first].start == 0 and whole_groups(record, layout) == is_kept
+}
+
+test "the listed order only counts if it begins with the first field" {
+  record = parse("field a 8 8\nfield b 4 4\nfield c 1 1\nfield d 2 2")
+  expect plan(with_first(record, 0)).layout.order == [0, 1, 2, 3]
+  expect plan(with_first(record, 2)).layout.order == [2, 3, 1, 0]
 }

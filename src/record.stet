@@ -18,7 +18,16 @@ pub data Field { name: Text, size: FieldSize, align: Alignment, c_type: CType? =
 pub data Group { name: Text, members: List<FieldId> }
   where every i in 1..members.size { members[i - 1] < members[i] }
 
-pub data Record { fields: List<Field>, groups: List<Group> }
+// The field that has to be at offset 0, and the line that says so.
+pub data First { field: FieldId, line_number: Int }
+
+pub data Record { fields: List<Field>, groups: List<Group>, first: First? = none }
+
+// Whether a layout may begin with this field.
+pub fn Record.may_begin_with(self, field: FieldId) -> Bool {
+  first = @first else return true
+  first.field == field
+}
 
 // Returns the record's size without any padding.
 pub fn Record.field_bytes(self) -> Int { @fields.sum(field => field.size) }

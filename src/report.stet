@@ -1,7 +1,7 @@
 // Writes a layout for people to read.
 import ./conflict { Conflict }
 import ./layout { ByteRange, Layout }
-import ./plan { Plan }
+import ./plan { Blocked, Plan }
 import ./record { Group, Record }
 
 pub fn render(record: Record, plan: Plan) -> Text {
@@ -69,6 +69,13 @@ fn add_conflict(edit out: Text, record: Record, conflict: Conflict) {
       "    {record.fields[tie.avoided].name} in the middle would split {listed(groups, "or")}\n"
     )
   }
+}
+
+// Says why there's no layout.
+pub fn refusal(record: Record, blocked: Blocked) -> Text {
+  name = record.fields[blocked.first.field].name
+  groups = listed(blocked.rivals.map(rival => record.groups[rival].name[..]), "or")
+  "line {blocked.first.line_number}: '{name}' can't come first, since that would split {groups}"
 }
 
 // Writes names as in "a, b and c".

@@ -2,7 +2,7 @@
 import random
 import ./brute_force { random_sets }
 import ./c_syntax { CType }
-import ./record { Alignment, Field, FieldId, FieldSize, Group, Record }
+import ./record { Alignment, Field, FieldId, FieldSize, First, Group, Record }
 
 // Half the fields are scalars or arrays of them. The rest have any size, as over-aligned fields do.
 pub fn random_fields(edit rng: random.Rng, count: Int, largest_align: Int) -> List<Field> {
@@ -51,6 +51,11 @@ pub fn with_types(edit rng: random.Rng, record: Record) -> Record {
   }
 
   typed
+}
+
+// Returns the same record, with a line at its top that puts this field first.
+pub fn with_first(record: Record, field: Int) -> Record {
+  Record { ..record, first: First { field: FieldId(field), line_number: 1 } }
 }
 
 // Returns the same record, with its fields listed in this order.
