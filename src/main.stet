@@ -14,7 +14,7 @@ import ./report
 //
 // FILE, or standard input, has a line `field NAME SIZE ALIGNMENT` for each field, and a line
 // `group NAME FIELD...` for each group, with the most important group first. A field's line may end
-// with `as TYPE`, to give its type in C.
+// with `as TYPE`, to give its type in C. A line `first FIELD` puts that field at offset 0.
 data Options {
   file: cli.FileOrDash?,
   header_name: Text?,  // print a C header for struct NAME, instead of the report

@@ -322,8 +322,232 @@ test "a split group has its operations too, and a comment on what it conflicts w
   })
 }
 
+test "the first field is at offset 0, and small fields fill the gap after it" with scenarios {
+  input = """
+    first kind   # the tag
+    field payload 8 8
+    field length 4 4
+    field port 2 2
+    field kind 1 1
+
+    """
+  stdout = """
+    size 16, alignment 8, padding 1 (the least possible)
+
+    offset    size   align  field
+         0       1       1  kind
+         1       1          (padding)
+         2       2       2  port
+         4       4       4  length
+         8       8       8  payload
+
+    """
+  with_tool(() => {
+    expect run_command("", input: input) == CommandResult { stdout }
+  })
+}
+
+test "a first field may cost bytes" with scenarios {
+  input = """
+    field count 4 4
+    field kind 1 1
+    field stamp 8 8
+    group key kind stamp
+    first kind
+
+    """
+  stdout = """
+    size 24, alignment 8, padding 11 (the least possible)
+
+    offset    size   align  field
+         0       1       1  kind
+         1       7          (padding)
+         8       8       8  stamp
+        16       4       4  count
+        20       4          (padding)
+
+    group key: whole, bytes 0..16, including 7 of padding
+
+    """
+  with_tool(() => {
+    expect run_command("", input: input) == CommandResult { stdout }
+  })
+}
+
+test "a listed order that begins with the first field stays" with scenarios {
+  input = """
+    field first 4 4
+    field last 4 4
+    field flags 2 2
+    field state 1 1
+    field total 4 4
+    first first
+    group status flags state
+
+    """
+  stdout = """
+    size 16, alignment 4, padding 1 (the least possible)
+
+    offset    size   align  field
+         0       4       4  first
+         4       4       4  last
+         8       2       2  flags
+        10       1       1  state
+        11       1          (padding)
+        12       4       4  total
+
+    group status: whole, bytes 8..11
+
+    """
+  with_tool(() => {
+    expect run_command("", input: input) == CommandResult { stdout }
+  })
+}
+
+test "overlapping groups are turned round to suit the first field" with scenarios {
+  input = """
+    field sent 8 8
+    field retries 4 4
+    field port 2 2
+    field next 8 8
+    group reset sent retries
+    group backoff retries port
+    group link next port
+    first next
+
+    """
+  stdout = """
+    size 24, alignment 8, padding 2 (the least possible)
+
+    offset    size   align  field
+         0       8       8  next
+         8       2       2  port
+        10       2          (padding)
+        12       4       4  retries
+        16       8       8  sent
+
+    group reset: whole, bytes 12..24
+    group backoff: whole, bytes 8..16, including 2 of padding
+    group link: whole, bytes 0..10
+
+    """
+  with_tool(() => {
+    expect run_command("", input: input) == CommandResult { stdout }
+  })
+}
+
+test "a header begins with the first field too" with scenarios {
+  input = """
+    field x 4 4 as float
+    field y 4 4 as float
+    field z 4 4 as float
+    group xy x y
+    group yz y z
+    group zx z x
+    first z
+
+    """
+  stdout = """
+    /* Made by fieldgroups, for C11 to C23. Don't edit it: make it again. */
+    #ifndef FIELDGROUPS_point
+    #define FIELDGROUPS_point
+    #include <stddef.h>
+    #include <stdint.h>
+    #include <string.h>
+
+    /* size 12, alignment 4, padding 0 (the least possible) */
+    struct point \{
+      _Alignas(4) float z;
+      _Alignas(4) float y;
+      _Alignas(4) float x;
+    };
+
+    _Static_assert(sizeof(struct point) == 12 && _Alignof(struct point) == 4, "point has changed");
+    _Static_assert(offsetof(struct point, z) == 0 && sizeof(((struct point *)0)->z) == 4, "point.z has changed");
+    _Static_assert(offsetof(struct point, y) == 4 && sizeof(((struct point *)0)->y) == 4, "point.y has changed");
+    _Static_assert(offsetof(struct point, x) == 8 && sizeof(((struct point *)0)->x) == 4, "point.x has changed");
+
+    /* group xy: whole, bytes 4..12 */
+    static inline void point_clear_xy(struct point *r) \{
+      memset((char *)r + 4, 0, 8);
+    }
+    static inline void point_copy_xy(struct point *to, const struct point *from) \{
+      memcpy((char *)to + 4, (const char *)from + 4, 8);
+    }
+    static inline int point_equal_xy(const struct point *a, const struct point *b) \{
+      return memcmp((const char *)a + 4, (const char *)b + 4, 8) == 0;
+    }
+
+    /* group yz: whole, bytes 0..8 */
+    static inline void point_clear_yz(struct point *r) \{
+      memset((char *)r + 0, 0, 8);
+    }
+    static inline void point_copy_yz(struct point *to, const struct point *from) \{
+      memcpy((char *)to + 0, (const char *)from + 0, 8);
+    }
+    static inline int point_equal_yz(const struct point *a, const struct point *b) \{
+      return memcmp((const char *)a + 0, (const char *)b + 0, 8) == 0;
+    }
+
+    /* group zx: split, bytes 0..4 8..12; conflicts with xy and yz */
+    static inline void point_clear_zx(struct point *r) \{
+      memset((char *)r + 0, 0, 4);
+      memset((char *)r + 8, 0, 4);
+    }
+    static inline void point_copy_zx(struct point *to, const struct point *from) \{
+      memcpy((char *)to + 0, (const char *)from + 0, 4);
+      memcpy((char *)to + 8, (const char *)from + 8, 4);
+    }
+    static inline int point_equal_zx(const struct point *a, const struct point *b) \{
+      return memcmp((const char *)a + 0, (const char *)b + 0, 4) == 0
+        && memcmp((const char *)a + 8, (const char *)b + 8, 4) == 0;
+    }
+
+    #endif
+
+    """
+  with_tool(() => {
+    expect run_command("--header point", input: input) == CommandResult { stdout }
+  })
+}
+
 fn refusal(exit_code: u8, message: Str) -> CommandResult {
   CommandResult { exit_code, stderr: "fieldgroups: {message}\n" }
+}
+
+test "a first line has to name one field, once" with scenarios {
+  (input, message) = each(
+    (
+      "field kind 1 1\nfield id 4 4\ngroup key kind id\nfirst key\n",
+      "line 4: there's no field named 'key'",
+    ),
+    (
+      "field kind 1 1\nfirst kind\nfield id 4 4\nfirst kind\n",
+      "line 4: there's already a 'first' line",
+    ),
+    (
+      "field kind 1 1\nfield id 4 4\nfirst kind id\n",
+      "line 3: expected 'first FIELD', with just one field",
+    ),
+  )
+  with_tool(() => { expect run_command("", input: input) == refusal(1, message) })
+}
+
+test "no group is split to put a field first, and no layout is printed without it there"
+    with scenarios {
+  input = """
+    field x 4 4
+    field y 4 4
+    field z 4 4
+    first y
+    group xy x y
+    group yz y z
+    group zx z x
+    """
+  with_tool(() => {
+    expect run_command(each("", "--header point"), input: input)
+      == refusal(1, "line 4: 'y' can't come first, since that would split xy or yz")
+  })
 }
 
 test "a header needs names that C allows, and the report doesn't" with scenarios {

@@ -3,16 +3,18 @@
 //   field NAME SIZE ALIGNMENT
 //   field NAME SIZE ALIGNMENT as TYPE
 //   group NAME FIELD...
+//   first FIELD
 //
 // A # starts a comment. Groups are listed from the most important to the least.
 import ./c_syntax { CType, NameFault, name_fault, parse_type, suffix_fault }
-import ./record { Alignment, Field, FieldId, FieldSize, Group, Record, max_bytes }
+import ./record { Alignment, Field, FieldId, FieldSize, First, Group, Record, max_bytes }
 
 pub type Mistake =
   | not_utf8
   | unknown_keyword(Text)
   | malformed_field
   | empty_group
+  | malformed_first
   | unprintable_name
   | bad_c_name(Text, NameFault)
   | bad_size(Text)
@@ -20,6 +22,7 @@ pub type Mistake =
   | bad_type(Text)
   | repeated_field(Text)
   | repeated_group(Text)
+  | repeated_first
   | unknown_field(Text)
   | repeated_member(Text)
   | too_large
@@ -36,9 +39,10 @@ pub fn Invalid.message(self) -> Text {
 fn Mistake.message(self) -> Text {
   match self {
     :not_utf8 => "the line isn't UTF-8"
-    :unknown_keyword(word) => "expected 'field' or 'group', but found '{word}'"
+    :unknown_keyword(word) => "expected 'field', 'group' or 'first', but found '{word}'"
     :malformed_field => "expected 'field NAME SIZE ALIGNMENT'"
     :empty_group => "expected 'group NAME FIELD...', with at least one field"
+    :malformed_first => "expected 'first FIELD', with just one field"
     :unprintable_name => "a name can't contain a control character"
     :bad_c_name(name, fault) => fault.message(name)
     :bad_size(word) => "a size is a number of bytes from 1 to 2^56, not '{word}'"
@@ -46,6 +50,7 @@ fn Mistake.message(self) -> Text {
     :bad_type(text) => "expected a type such as 'char *' or 'int[ROWS][4]', but found '{text}'"
     :repeated_field(name) => "there's already a field named '{name}'"
     :repeated_group(name) => "there's already a group named '{name}'"
+    :repeated_first => "there's already a 'first' line"
     :unknown_field(name) => "there's no field named '{name}'"
     :repeated_member(name) => "the group lists '{name}' twice"
     :too_large => "with padding, the record could exceed 2^56 bytes"
@@ -65,20 +70,26 @@ type Reader {
 }
 
 pub fn parse(input: [u8], needs_c_names: Bool = false) -> Record {
-  var reader = Reader { needs_c_names }, group_lines = List<(Int, Str)>(), number = 0
+  var reader = Reader { needs_c_names }, number = 0
+  var group_lines = List<(Int, Str)>(), first_lines = List<(Int, Str)>()
   for bytes in lines(input.strip_prefix("\u{feff}") else input) {
     number += 1
     line = bytes.cut('#').0.utf8() else fail Invalid.on_line(number, :not_utf8)
     match line.words().first() else continue {
       "field" => reader.add_field(line) catch e { fail Invalid.on_line(number, e) }
       "group" => group_lines.push((number, line))
+      "first" => first_lines.push((number, line))
       word => fail Invalid.on_line(number, :unknown_keyword(word))
     }
   }
 
-  // Groups are read last, so that one can name a field that's declared below it.
+  // These lines are read last, so that one can name a field that's declared below it.
   for (line_number, line) in group_lines {
     reader.add_group(line) catch e { fail Invalid.on_line(line_number, e) }
+  }
+
+  for (line_number, line) in first_lines {
+    reader.set_first(line, line_number) catch e { fail Invalid.on_line(line_number, e) }
   }
 
   if reader.record.fields.is_empty() { fail Invalid.no_fields }
@@ -137,6 +148,14 @@ fn Reader.add_group(edit self, line: Str) {
 
   _ = @group_names.add(name)
   @record.groups.push(Group { name, members })
+}
+
+fn Reader.set_first(edit self, line: Str, line_number: Int) {
+  if @record.first is not none { fail Mistake.repeated_first }
+  words = line.words().list()
+  [_, name] = words else fail Mistake.malformed_first
+  field = @field_ids.get(name) else fail Mistake.unknown_field(name)
+  @record.first = First { field, line_number }
 }
 
 // Names are printed as they are, so they mustn't be able to control a terminal.

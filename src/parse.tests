@@ -16,7 +16,7 @@ fn complaint(line: [u8]) -> Text {
 }
 
 test complaint {
-  "feild b 1 1"          => "line 2: expected 'field' or 'group', but found 'feild'"
+  "feild b 1 1"          => "line 2: expected 'field', 'group' or 'first', but found 'feild'"
   "field b 1"            => "line 2: expected 'field NAME SIZE ALIGNMENT'"
   "field b 1 1 1"        => "line 2: expected 'field NAME SIZE ALIGNMENT'"
   "field a 1 1"          => "line 2: there's already a field named 'a'"
@@ -30,7 +30,17 @@ test complaint {
   "group g a b"          => "line 2: there's no field named 'b'"
   "group g a a"          => "line 2: the group lists 'a' twice"
   "group g a\ngroup g a" => "line 3: there's already a group named 'g'"
+  "first"                => "line 2: expected 'first FIELD', with just one field"
+  "first # a"            => "line 2: expected 'first FIELD', with just one field"
+  "first a a"            => "line 2: expected 'first FIELD', with just one field"
+  "first b"              => "line 2: there's no field named 'b'"
+  "first a\n\nfirst a"   => "line 4: there's already a 'first' line"
   "field größe 1 1"      => "accepted"
+}
+
+test "a first line may stand above its field, which may be named first" {
+  record = parse("field a 1 1\n\n  first\tfirst# the tag\nfield first 1 1")
+  expect record.first == First { field: 1, line_number: 3 }
 }
 
 test "a field's line may end with a type, and with nothing else" {
