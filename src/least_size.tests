@@ -16,9 +16,9 @@ fn may_follow(placed: Mask, next: Mask, sets: [Mask]) -> Bool {
     and sets.all(set => set & next != 0 or set & placed == 0 or set & placed == set)
 }
 
-// Returns the soonest that the last field can end, with the sets together. It finds that for every
-// selection of the fields, so it suits up to about 16.
-pub fn least_end(fields: [Field], sets: [List<u32>]) -> Int {
+// Returns the soonest that the last field can end, with the sets together and any first field
+// first. It finds that for every selection of the fields, so it suits up to about 16.
+pub fn least_end(fields: [Field], sets: [List<u32>], first: u32? = none) -> Int {
   masks = sets.map(set => mask_of(set))
   var ends: List<Int?> = List.filled(1 << fields.size, none)
   ends[0] = 0
@@ -26,6 +26,7 @@ pub fn least_end(fields: [Field], sets: [List<u32>]) -> Int {
     start = ends[placed] else continue
     for id, field in fields {
       if not may_follow(placed, 1 << id, masks) { continue }
+      if placed == 0 and first is some(wanted) and id != wanted { continue }
       end = start.round_up(field.align) + field.size
       next = placed | (1 << id)
       ends[next] = min(ends[next] else end, end)
@@ -35,8 +36,8 @@ pub fn least_end(fields: [Field], sets: [List<u32>]) -> Int {
   ends[ends.size - 1] else panic("the sets have an order")
 }
 
-pub fn least_size(fields: [Field], sets: [List<u32>]) -> Int {
-  least_end(fields, sets).round_up(largest_align(fields))
+pub fn least_size(fields: [Field], sets: [List<u32>], first: u32? = none) -> Int {
+  least_end(fields, sets, first).round_up(largest_align(fields))
 }
 
 fn largest_align(fields: [Field]) -> Int { fields.map(field => field.align).max() else 1 }
@@ -45,9 +46,10 @@ fn largest_align(fields: [Field]) -> Int { fields.map(field => field.align).max(
 // bytes that they can take, with their padding.
 type Block { fields: Mask, lengths: List<Int> }
 
-// Whether the fields can fit in `size` bytes, with the sets together. It suits many more fields, if
-// their alignments are small and the sets are short.
-pub fn can_fit(fields: [Field], sets: [List<u32>], size: Int) -> Bool {
+// Whether the fields can fit in `size` bytes, with the sets together and any first field first. It
+// suits many more fields, if their alignments are small and the sets are short.
+pub fn can_fit(fields: [Field], sets: [List<u32>], size: Int, first: u32? = none) -> Bool {
+  leader = first.map(id => mask_of([id])) else 0
   align = largest_align(fields)
   masks = sets.map(set => mask_of(set))
   var blocks = List.filled_by(fields.size, id => Block {
@@ -61,7 +63,7 @@ pub fn can_fit(fields: [Field], sets: [List<u32>], size: Int) -> Bool {
   for cluster in masks.map(set => cluster_of(set, masks)).sorted() {
     inside = blocks.filter(block => block.fields & cluster != 0)
     lengths = List.filled_by(align, start => {
-      least_length(inside, masks, start, limit: Int.max_value())
+      least_length(inside, masks, leader & cluster, start, limit: Int.max_value())
         else panic("the sets have an order")
     })
 
@@ -69,7 +71,7 @@ pub fn can_fit(fields: [Field], sets: [List<u32>], size: Int) -> Bool {
     blocks.push(Block { fields: cluster, lengths })
   }
 
-  least_length(blocks, masks, 0, limit: size - size % align) is not none
+  least_length(blocks, masks, leader, 0, limit: size - size % align) is not none
 }
 
 // Adds overlapping sets to this one until there are no more. All that has to stay together.
@@ -83,7 +85,8 @@ fn cluster_of(set: Mask, sets: [Mask]) -> Mask {
 }
 
 // Returns the fewest bytes that the blocks can take from `start`, or none if that's over the limit.
-fn least_length(blocks: [Block], sets: [Mask], start: Int, limit: Int) -> Int? {
+// The first block has to have the leader's field, if it has one.
+fn least_length(blocks: [Block], sets: [Mask], leader: Mask, start: Int, limit: Int) -> Int? {
   // The padding that each block has beyond its least, by its start.
   shortest = blocks.map(block => block.lengths.min() else panic("a block has a length"))
   wastes =
@@ -93,7 +96,12 @@ fn least_length(blocks: [Block], sets: [Mask], start: Int, limit: Int) -> Int? {
   // Swapping two blocks that are alike changes no padding, so each waits for the earlier ones.
   kinds = List.filled_by(blocks.size, at => {
     own = blocks[at].fields
-    (wastes[at], shortest[at] % align, sets.filter(set => set & own == own and set != own))
+    (
+      wastes[at],
+      shortest[at] % align,
+      own & leader,
+      sets.filter(set => set & own == own and set != own),
+    )
   })
 
   var earlier_alike = List.filled(blocks.size, Mask(0))
@@ -114,6 +122,7 @@ fn least_length(blocks: [Block], sets: [Mask], start: Int, limit: Int) -> Int? {
           continue
         }
 
+        if placed == 0 and block.fields & leader != leader { continue }
         reached = (end + block.lengths[end % align], waste + wastes[at][end % align])
         if reached.1 > spare { continue }
         edit best = longer.get_or_insert(placed | block.fields, reached)
@@ -153,6 +162,19 @@ test "fields fit in their least size, and in no less" (seed: u64) {
   sets = kept_sets(count, random_sets(edit rng, count, rng.below(8)))
   least = least_size(fields, sets)
   expect can_fit(fields, sets, least) and not can_fit(fields, sets, least - 1)
+}
+
+test "with a first field, both searches agree with trying every order" (seed: u64) {
+  var rng = random.new(seed)
+  count = 1 + rng.below(7)
+  fields = random_fields(edit rng, count, 16)
+  sets = kept_sets(count, random_sets(edit rng, count, rng.below(5)))
+  (_, orders) = keep_by_rank(count, sets)
+  first = orders[rng.below(orders.size)][0]
+  ends = orders.filter(order => order[0] == first).map(order => end_of(fields, order))
+  least = least_size(fields, sets, first)
+  expect least == ends.min()?.round_up(largest_align(fields))
+  expect can_fit(fields, sets, least, first) and not can_fit(fields, sets, least - 1, first)
 }
 
 test "40 pairs of a byte and a word fit in 24 bytes for each two pairs" {

@@ -2,9 +2,10 @@ import random
 import ./brute_force { all_but, end_of, has_order, is_together, keep_by_rank }
 import ./least_size { can_fit, least_size }
 import ./parse { parse }
-import ./record { Field, Group }
+import ./record { Alignment, Field, FieldSize, Group }
 import ./samples {
-  jigsaw_record, ordinary_record, random_fields, random_record, relisted, roomy_record, with_first,
+  jigsaw_record, ordinary_record, random_fields, random_record, relisted, roomy_record,
+  with_any_first, with_first,
 }
 
 fn whole_groups(record: Record, layout: Layout) -> List<Bool> {
@@ -303,4 +304,82 @@ test "the listed order only counts if it begins with the first field" {
   record = parse("field a 8 8\nfield b 4 4\nfield c 1 1\nfield d 2 2")
   expect plan(with_first(record, 0)).layout.order == [0, 1, 2, 3]
   expect plan(with_first(record, 2)).layout.order == [2, 3, 1, 0]
+}
+
+test "8 to 14 fields get the least size that begins with the first, and it's called that" (
+  seed: u64,
+) {
+  var rng = random.new(seed)
+  drawn = random_record(edit rng, min(8 + rng.below(10), 14), rng.below(9))
+  record = with_any_first(edit rng, drawn)
+  Plan { layout, is_smallest, .. } = plan(record)
+  expect is_smallest
+  expect layout.size == least_size(record.fields, whole_sets(record, layout), record.first?.field)
+}
+
+test "an ordinary record can't begin with its first field in less than what's called the least" (
+  seed: u64,
+) {
+  var rng = random.new(seed)
+  drawn = ordinary_record(edit rng, 15 + rng.below(66))
+  record = with_any_first(edit rng, drawn)
+  Plan { layout, is_smallest, .. } = plan(record)
+  if is_smallest {
+    sets = whole_sets(record, layout)
+    expect not can_fit(record.fields, sets, layout.size - 1, record.first?.field)
+  }
+}
+
+test "ordinary records are called the least about as often with a first field as without" {
+  var rng = random.new(1), without_count = 0, with_count = 0
+  for _ in 0..100 {
+    record = ordinary_record(edit rng, 15 + rng.below(66))
+    without_count += Int(plan(record).is_smallest)
+    with_count += Int(plan(with_any_first(edit rng, record)).is_smallest)
+  }
+
+  expect with_count >= without_count - 2
+}
+
+// Puts first the field that begins the record's hidden order.
+fn with_hidden_first(record: Record) -> Record {
+  with_first(
+    record,
+    record.fields.find_where(field => field.name == "f0") else panic("there's an f0"),
+  )
+}
+
+test "a hidden order with no padding is found about as often with a first field as without" {
+  var rng = random.new(1), without_count = 0, with_count = 0
+  for _ in 0..100 {
+    field_count = 15 + rng.below(66)
+    record = jigsaw_record(edit rng, field_count, 4 << rng.below(8))
+    Plan { layout, is_smallest, .. } = plan(with_hidden_first(record))
+    expect is_smallest == (layout.size == record.field_bytes())
+    with_count += Int(is_smallest)
+    without_count += Int(plan(record).is_smallest)
+  }
+
+  expect with_count >= without_count - 5
+}
+
+test "fields still fill the gaps after over-aligned ones, when one of those is first" (seed: u64) {
+  var rng = random.new(seed)
+  line_count = 2 + rng.below(40)
+  line_size = 64 << rng.below(7)
+  record = with_hidden_first(roomy_record(edit rng, line_count, line_size))
+  expect plan(record).layout.size == line_count * line_size
+}
+
+// By ascending alignment, these have less padding than the record's alignment after any field.
+test "scalars and arrays with no groups cost no bytes, whichever is first" (seed: u64) {
+  var rng = random.new(seed)
+  fields = List.filled_by(15 + rng.below(200), _ => {
+    align = 1 << rng.below(13)
+    Field { name: "f", size: FieldSize(align * (1 + rng.below(100))), align: Alignment(align) }
+  })
+
+  record = with_first(Record { fields, groups: [] }, rng.below(fields.size))
+  Plan { layout, is_smallest, .. } = plan(record)
+  expect is_smallest and layout.size == record.field_bytes().round_up(layout.align)
 }

@@ -1,7 +1,8 @@
 // Generated records for the tests.
 import random
-import ./brute_force { random_sets }
+import ./brute_force { all_but, random_sets }
 import ./c_syntax { CType }
+import ./orderings { Orderings }
 import ./record { Alignment, Field, FieldId, FieldSize, First, Group, Record }
 
 // Half the fields are scalars or arrays of them. The rest have any size, as over-aligned fields do.
@@ -56,6 +57,17 @@ pub fn with_types(edit rng: random.Rng, record: Record) -> Record {
 // Returns the same record, with a line at its top that puts this field first.
 pub fn with_first(record: Record, field: Int) -> Record {
   Record { ..record, first: First { field: FieldId(field), line_number: 1 } }
+}
+
+// The same, for any one of the fields that the kept groups let come first.
+pub fn with_any_first(edit rng: random.Rng, record: Record) -> Record {
+  count = record.fields.size
+  var orderings = Orderings(count)
+  for group in record.groups { _ = orderings.keep_together(group.members) }
+  loop {
+    field = rng.below(count)
+    if orderings.keep_together(all_but(count, FieldId(field))) { return with_first(record, field) }
+  }
 }
 
 // Returns the same record, with its fields listed in this order.
