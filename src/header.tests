@@ -4,7 +4,7 @@ import ./parse { parse }
 import ./plan { plan }
 import ./read_back { Row, between, description, read_table }
 import ./record { Group }
-import ./samples { random_fields, random_record, with_types }
+import ./samples { random_fields, random_record, with_any_first, with_types }
 
 // Checks that there's a member for each of the report's rows, and no other.
 fn expect_members(record: Record, rows: [Row], lines: [Str]) {
@@ -123,6 +123,13 @@ test "that holds when the offsets are huge" (seed: u64) {
   drawn = random_record(edit rng, 12, rng.below(10))
   record = Record { ..drawn, fields: random_fields(edit rng, 12, 1 << 50) }
   expect_true_header(edit rng, record)
+}
+
+test "that holds when a field has to come first" (seed: u64) {
+  var rng = random.new(seed)
+  field_count = 1 + rng.below(20)
+  drawn = random_record(edit rng, field_count, rng.below(20))
+  expect_true_header(edit rng, with_any_first(edit rng, drawn))
 }
 
 test "that holds when fields have the names that the gaps would get" (seed: u64) {

@@ -5,7 +5,7 @@ import ./parse { parse }
 import ./plan { plan }
 import ./record { Field, FieldId, Group, Record }
 import ./report { render }
-import ./samples { random_fields, random_record }
+import ./samples { random_fields, random_record, with_any_first }
 
 // Writes the record as a user would, with the groups' lines scattered among the fields'.
 pub fn description(edit rng: random.Rng, record: Record) -> Text {
@@ -16,6 +16,10 @@ pub fn description(edit rng: random.Rng, record: Record) -> Text {
     at = rng.between(at, lines.size)
     lines.insert(at, "group {group.name} {names.join(" ")}")
     at += 1
+  }
+
+  if record.first is some(first) {
+    lines.insert(first.line_number - 1, "first {record.fields[first.field].name}")
   }
 
   lines.join("\n")
@@ -73,6 +77,7 @@ pub fn read_table(record: Record, table: Str) -> List<Row> {
     }
   }
 
+  if record.first is some(first) { expect rows[0].field == first.field }
   ids = List.filled_by(record.fields.size, id => FieldId(id))
   expect rows.filter_map(row => row.field).sorted() == ids
   rows
@@ -187,4 +192,11 @@ test "every line is true when the offsets are huge" (seed: u64) {
   drawn = random_record(edit rng, 12, rng.below(10))
   record = Record { ..drawn, fields: random_fields(edit rng, 12, 1 << 50) }
   expect_true_report(edit rng, record)
+}
+
+test "every line is true when a field has to come first, and it does" (seed: u64) {
+  var rng = random.new(seed)
+  field_count = 1 + rng.below(20)
+  drawn = random_record(edit rng, field_count, rng.below(20))
+  expect_true_report(edit rng, with_any_first(edit rng, drawn))
 }

@@ -54,20 +54,19 @@ pub fn with_types(edit rng: random.Rng, record: Record) -> Record {
   typed
 }
 
-// Returns the same record, with a line at its top that puts this field first.
-pub fn with_first(record: Record, field: Int) -> Record {
-  Record { ..record, first: First { field: FieldId(field), line_number: 1 } }
+// Returns the same record, with a line that puts this field first.
+pub fn with_first(record: Record, field: Int, line_number: Int = 1) -> Record {
+  Record { ..record, first: First { field: FieldId(field), line_number } }
 }
 
-// The same, for any one of the fields that the kept groups let come first.
+// The same, on any line, for any one of the fields that the kept groups let come first.
 pub fn with_any_first(edit rng: random.Rng, record: Record) -> Record {
   count = record.fields.size
   var orderings = Orderings(count)
   for group in record.groups { _ = orderings.keep_together(group.members) }
-  loop {
-    field = rng.below(count)
-    if orderings.keep_together(all_but(count, FieldId(field))) { return with_first(record, field) }
-  }
+  var field = rng.below(count)
+  while not orderings.keep_together(all_but(count, FieldId(field))) { field = rng.below(count) }
+  with_first(record, field, line_number: 1 + rng.below(count + record.groups.size + 1))
 }
 
 // Returns the same record, with its fields listed in this order.

@@ -68,17 +68,22 @@ def run(lines, *args):
     ).stdout
 
 
-def check(title, count, groups, split_count=None, rival_count=None, with_header=False):
+def describe(count, groups, first):
     fields = [(rng.randint(1, 24), rng.choice([1, 2, 4, 8])) for _ in range(count)]
     lines = [f"field f{id} {size} {align}" for id, (size, align) in enumerate(fields)]
     rng.shuffle(lines)
     for rank, members in enumerate(groups):
         lines.append(f"group g{rank} " + " ".join(f"f{id}" for id in members))
+    return fields, lines + ([] if first is None else [f"first f{first}"])
 
+
+def check(title, count, groups, split_count=None, rival_count=None, with_header=False, first=None):
+    fields, lines = describe(count, groups, first)
     report = run(lines)
     rows = re.findall(r"^ *(\d+) +\d+ +\d+  f(\d+)$", report, re.M)
     order = [int(id) for _, id in rows]
     assert sorted(order) == list(range(count)), title
+    assert first is None or rows[0] == ("0", str(first)), title
     starts, ends = [int(offset) for offset, _ in rows], []
     for start, id in zip(starts, order):
         assert start % fields[id][1] == 0 and (not ends or ends[-1] <= start), title
@@ -94,9 +99,9 @@ def check(title, count, groups, split_count=None, rival_count=None, with_header=
         covered, padding = [], -sum(fields[id][0] for id in groups[rank])
         for text in ranges.split():
             start, end = map(int, text.split(".."))
-            first, after = bisect.bisect_right(ends, start), bisect.bisect_left(starts, end)
-            assert starts[first] == start and ends[after - 1] == end, title
-            covered += order[first:after]
+            low, after = bisect.bisect_right(ends, start), bisect.bisect_left(starts, end)
+            assert starts[low] == start and ends[after - 1] == end, title
+            covered += order[low:after]
             padding += end - start
         assert sorted(covered) == sorted(groups[rank]), title
         assert note == (f", including {padding} of padding" if padding else ""), title
@@ -112,6 +117,15 @@ def check(title, count, groups, split_count=None, rival_count=None, with_header=
     check_reasons(title, report, groups)
     if with_header:
         check_header(title, run(lines, "--header", "s"), report, groups)
+
+
+def check_refusal(title, count, groups, first, rivals):
+    _, lines = describe(count, groups, first)
+    ran = subprocess.run(
+        [os.environ["PROGRAM"]], input="\n".join(lines), capture_output=True, text=True, timeout=60,
+    )
+    assert ran.returncode == 1 and not ran.stdout, title
+    assert numbers(ran.stderr) == [len(lines), first, *rivals], title
 
 
 def random_groups(count, group_count, size):
@@ -131,3 +145,12 @@ check("long conflicts in a crowd", 5000, windows + [[0, 4998]] * 2000, split_cou
 versions = [[0, 1], [1, 2, 3], [3, 4]] + [range(size) for size in range(6, 500)]
 strays = [[2, id] for id in range(500, 30_000)]
 check("short conflicts deep inside nested groups", 30_000, versions + strays, len(strays), 3)
+
+check("a first field and no groups", n, [], with_header=True, first=7)
+nests = [range(size) for size in range(2, 2001)]
+check("a first field deep inside nested groups", n, nests, split_count=0, first=0)
+path = [[id, id + 1] for id in range(n - 1)]
+check("a first field at the end of a long chain", n, path, split_count=0, first=n - 1)
+check_refusal("a first field in the middle of that chain", n, path, n // 2, [n // 2 - 1, n // 2])
+tied = [range(1, n - 1), [n - 2, n - 1], [0, 1]]
+check_refusal("a first field inside a huge group that's tied at both ends", n, tied, 5, [0, 1, 2])
