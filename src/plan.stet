@@ -27,6 +27,25 @@ pub data Plan {
 // The first field can't come first unless one of these groups is split, and all of them are kept.
 pub data Blocked { first: First, rivals: List<Rank> }
 
+// Whether there's no way to place the first field before all the others with the rivals whole.
+spec fn Blocked.is_real(self, record: Record) -> Bool {
+  every offsets: [Int] {
+    not (record.can_have(offsets)
+      and is_lowest(@first.field, offsets)
+      and are_whole_at(@rivals, record, offsets))
+  }
+}
+
+spec fn is_lowest(field: FieldId, offsets: [Int]) -> Bool {
+  field < offsets.size and every offset in offsets { offsets[field] <= offset }
+}
+
+spec fn are_whole_at(ranks: [Rank], record: Record, offsets: [Int]) -> Bool {
+  every rank in ranks {
+    rank >= record.groups.size or record.groups[rank].is_whole_at(offsets)
+  }
+}
+
 // A first field never costs a group. If the kept ones don't let it come first, there's no plan.
 pub fn plan(record: Record) -> Plan {
   claim if record.first is none { succeeds }
@@ -53,6 +72,7 @@ pub fn plan(record: Record) -> Plan {
 
   // These hold because every plan is checked before it's returned.
   claim if succeeds and record.first is some(first) { result.layout.bytes[first.field].start == 0 }
+  claim if fails blocked { record.first == blocked.first and blocked.is_real(record) }
   claim if succeeds {
     every rank in 0..record.groups.size { is_whole_or_ruled_out(record, result.outcomes, rank) }
   }
@@ -101,6 +121,12 @@ pub fn plan(record: Record) -> Plan {
 }
 
 fn all_others(record: Record, field: FieldId) -> Group {
+  require field < record.fields.size
+  claim not result.members.has(field)
+  claim every id in 0..record.fields.size {
+    id == field or any member in result.members { member == id }
+  }
+
   members =
     List.filled_by(record.fields.size - 1, id => FieldId(if id < field { id } else { id + 1 }))
   Group { name: "", members }
@@ -108,6 +134,12 @@ fn all_others(record: Record, field: FieldId) -> Group {
 
 // Returns the conflicting set that the group would have if it ranked last. It has to have one.
 fn rivals_of(group: Group, record: Record) -> List<Rank> {
+  claim succeeds and every offsets: [Int] {
+    not (record.can_have(offsets)
+      and group.is_whole_at(offsets)
+      and are_whole_at(result, record, offsets))
+  }
+
   extended = Record { fields: record.fields, groups: record.groups + [group] }
   outcomes = plan(extended).outcomes
   outcomes[record.groups.size].conflict?.rivals else panic("the kept groups rule this one out")
