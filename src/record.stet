@@ -25,6 +25,8 @@ pub data Record { fields: List<Field>, groups: List<Group>, first: First? = none
 
 // Whether a layout may begin with this field.
 pub fn Record.may_begin_with(self, field: FieldId) -> Bool {
+  claim result == (@first is none or @first?.field == field)
+
   first = @first else return true
   first.field == field
 }
