@@ -165,6 +165,70 @@ test "a header declares each field and each gap, under a name that no field has"
   })
 }
 
+test "a header asserts each member's offset and size, padding included, in order" with scenarios {
+  input = """
+    field tag 1 1 as char
+    field id 4 4 as uint32_t
+    field padding_1 1 1
+    group key tag id
+    group tail id padding_1
+
+    """
+  stdout = """
+    /* Made by fieldgroups, for C11 to C23. Don't edit it: make it again. */
+    #ifndef FIELDGROUPS_slot
+    #define FIELDGROUPS_slot
+    #include <stddef.h>
+    #include <stdint.h>
+    #include <string.h>
+
+    /* size 12, alignment 4, padding 6 (the least possible) */
+    struct slot \{
+      _Alignas(1) char tag;
+      unsigned char padding_1_[3];
+      _Alignas(4) uint32_t id;
+      _Alignas(1) unsigned char padding_1[1];
+      unsigned char padding_9[3];
+    };
+
+    _Static_assert(sizeof(struct slot) == 12 && _Alignof(struct slot) == 4, "slot has changed");
+    _Static_assert(offsetof(struct slot, tag) == 0 && sizeof(((struct slot *)0)->tag) == 1, "slot.tag has changed");
+    _Static_assert(offsetof(struct slot, padding_1_) == 1 && sizeof(((struct slot *)0)->padding_1_) == 3, "slot.padding_1_ has changed");
+    _Static_assert(offsetof(struct slot, id) == 4 && sizeof(((struct slot *)0)->id) == 4, "slot.id has changed");
+    _Static_assert(offsetof(struct slot, padding_1) == 8 && sizeof(((struct slot *)0)->padding_1) == 1, "slot.padding_1 has changed");
+    _Static_assert(offsetof(struct slot, padding_9) == 9 && sizeof(((struct slot *)0)->padding_9) == 3, "slot.padding_9 has changed");
+
+    /* group key: whole, bytes 0..8, including 3 of padding */
+    static inline void slot_clear_key(struct slot *r) \{
+      memset((char *)r + 0, 0, 8);
+    }
+    static inline void slot_copy_key(struct slot *to, const struct slot *from) \{
+      memcpy((char *)to + 0, (const char *)from + 0, 8);
+    }
+    static inline int slot_equal_key(const struct slot *a, const struct slot *b) \{
+      return memcmp((const char *)a + 0, (const char *)b + 0, 1) == 0
+        && memcmp((const char *)a + 4, (const char *)b + 4, 4) == 0;
+    }
+
+    /* group tail: whole, bytes 4..9 */
+    static inline void slot_clear_tail(struct slot *r) \{
+      memset((char *)r + 4, 0, 5);
+    }
+    static inline void slot_copy_tail(struct slot *to, const struct slot *from) \{
+      memcpy((char *)to + 4, (const char *)from + 4, 5);
+    }
+    static inline int slot_equal_tail(const struct slot *a, const struct slot *b) \{
+      return memcmp((const char *)a + 4, (const char *)b + 4, 5) == 0;
+    }
+
+    #endif
+
+    """
+  with_tool(() => {
+    expect run_command("--header slot", input: input) == CommandResult { stdout }
+  })
+}
+
 test "a header clears and copies a group's padding, but never compares it" with scenarios {
   input = """
     field is_open 1 1 as _Bool

@@ -99,6 +99,13 @@ def check_insertions():
             assert stops_the_build("".join(lines[:at] + [member] + lines[at:])), lines[at]
 
 
+def check_flag_in_padding():
+    fields = ["field port 2 2 as uint16_t", "field retries 4 4 as uint32_t", "field token 8 1"]
+    text = header("session", fields + ["group key port retries"])
+    edited = text.replace("unsigned char padding_2[2];", "char flag; unsigned char padding_2[1];")
+    assert not stops_the_build(text) and stops_the_build(edited)
+
+
 def check_wrong_sizes():
     # The short type would leave every offset, and the record's size, as they should be.
     for c_type, is_wrong in [("uint16_t", True), ("uint32_t", False), ("uint32_t[2]", True)]:
@@ -108,4 +115,5 @@ def check_wrong_sizes():
 
 check_operations()
 check_insertions()
+check_flag_in_padding()
 check_wrong_sizes()
