@@ -32,14 +32,14 @@ fn numbers_in(line: Str) -> List<Int> {
   line.split_in(ascii_set(" ,()")).filter_map(word => word.to_int())
 }
 
-fn expect_assertions(record: Record, rows: [Row], lines: [Str]) {
+// Checks that the record has an assertion, and then each member that's declared, whatever it is.
+fn expect_assertions(record: Record, rows: [Row], members: [Str], lines: [Str]) {
   align = record.fields.map(field => field.align).max() else 1
   expect numbers_in(lines[0]) == [rows[rows.size - 1].end, align]
 
-  field_rows = rows.filter(row => row.field is not none)
-  expect lines.size == 1 + field_rows.size
-  for at, row in field_rows {
-    name = record.fields[row.field else panic("padding was left out")].name
+  expect lines.size == 1 + members.size
+  for at, row in rows {
+    name = members[at].trim_suffix(";").cut('[').0.words().last() else panic("a member has a name")
     expect lines[1 + at].contains(", {name}) == {row.start} && ")
     expect lines[1 + at].contains("->{name}) == {row.end - row.start}, ")
   }
@@ -102,7 +102,7 @@ fn expect_true_header(edit rng: random.Rng, record: Record) {
 
   members = between(sections[1], "/* {reported[0]} */\nstruct s \{\n", "\n};")
   expect_members(record, rows, members.lines())
-  expect_assertions(record, rows, sections[2].lines())
+  expect_assertions(record, rows, members.lines(), sections[2].lines())
 
   comments = comments_for((reported.get(2) else "").lines())
   for rank, group in record.groups {

@@ -3,6 +3,7 @@
 import os
 import pathlib
 import random
+import re
 import shutil
 import subprocess
 import sys
@@ -99,6 +100,21 @@ def check_insertions():
             assert stops_the_build("".join(lines[:at] + [member] + lines[at:])), lines[at]
 
 
+def check_each_member():
+    """Shortens each member in turn, to make room for a flag beside it."""
+    padding_count = 0
+    for _ in range(10):
+        fields = [f"field f{id} {rng.randint(2, 9)} {1 << rng.randrange(5)}" for id in range(4)]
+        text = header("s", fields)
+        assert not stops_the_build(text)
+        for line, start, size in re.findall(r"^(  (.*unsigned char \w+)\[(\d+)\];)$", text, re.M):
+            padding_count += "padding_" in line
+            shorter = f"{start}[{int(size) - 1}];"
+            for edited in [f"char flag; {shorter}", f"{shorter} char flag;"]:
+                assert stops_the_build(text.replace(line, edited)), edited
+    assert padding_count >= 10
+
+
 def check_flag_in_padding():
     fields = ["field port 2 2 as uint16_t", "field retries 4 4 as uint32_t", "field token 8 1"]
     text = header("session", fields + ["group key port retries"])
@@ -115,5 +131,6 @@ def check_wrong_sizes():
 
 check_operations()
 check_insertions()
+check_each_member()
 check_flag_in_padding()
 check_wrong_sizes()

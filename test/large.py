@@ -41,9 +41,10 @@ def check_header(title, header, report, groups):
     table = re.findall(r"^ *(\d+) +(\d+) +\d*  (\S+)$", report, re.M)
     members = [(name.replace("(padding)", f"padding_{at}"), size) for at, size, name in table]
     assert re.findall(r"^  .*unsigned char (\w+)\[(\d+)\];$", header, re.M) == members, title
-    field_rows = [(name, at, size) for at, size, name in table if name != "(padding)"]
-    assert re.findall(r", (f\d+)\) == (\d+) && .* == (\d+),", header) == field_rows, title
+    assertions = [(name, at, size) for (name, size), (at, _, _) in zip(members, table)]
+    assert re.findall(r", (\w+)\) == (\d+) && .* == (\d+),", header) == assertions, title
 
+    field_rows = [(name, at, size) for at, size, name in table if name != "(padding)"]
     bytes_of = {int(name[1:]): (int(at), int(at) + int(size)) for name, at, size in field_rows}
     lines = re.findall(r"^group .*", report, re.M)
     for group, line, section in zip(groups, lines, header.split("\n\n")[3:-1], strict=True):
