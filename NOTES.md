@@ -13,10 +13,10 @@
 7. The record's alignment is the largest of its fields', and its size is a multiple of it, so that records can form an array.
 8. Every line of the report is true of the input, including the amounts of padding and the reason for each split.
 9. A header's equal reads every byte of its group's fields and no other byte. Its clear and copy write every byte of them and no byte of any other field.
-10. The header has the report's layout, and its members account for every byte, so inserting a field anywhere stops my build.
+10. The header has the report's layout, and its members account for every byte, so inserting a field anywhere stops my build. So does changing the offset or size of any member, padding included.
 11. Types never change the layout or the report.
 12. Whenever a layout is printed, the field that I put first is at offset 0.
-13. A record with no `first` line gets the same report and header as it did before there was such a line.
+13. A record with no `first` line gets the same report and header as it did before there was such a line, apart from the assertions for padding.
 
 ## Other rules
 - A range may span padding. Nothing is done to move that padding out of a group, even where it would cost no bytes.
@@ -36,5 +36,5 @@
 - A field's line may end with `as TYPE`. Anything else after the alignment is a mistake, with or without `--header`. Only a type's first word has to begin with a letter or `_`, and any run of spaces or tabs counts as one space.
 - With `--header NAME`, names have only ASCII letters, digits and `_`. NAME and a field's name can't begin with a digit or be a keyword, but a group's can. NAME is checked before the record is read.
 - The keywords are only the 59 in the lists of C11, C17 and C23 themselves, so `asm` and `_Float32` are accepted as names.
-- In a header, each gap is a member named `padding_OFFSET`, with `_` added until no field has that name.
+- In a header, each gap is a member named `padding_OFFSET`, with `_` added until no field has that name. It's asserted as a field is, and the assertions go in the members' order.
 - Clear and copy make one block operation for each of a group's ranges. Equal makes one comparison for each longest stretch of its fields with no other byte between them. All go by ascending offset.

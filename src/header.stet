@@ -17,8 +17,9 @@ pub fn render(name: Str, record: Record, plan: Plan) -> Text {
     /* {report.summary(record, plan)} */
 
     """
-  add_declaration(edit out, name, record, plan.layout)
-  add_assertions(edit out, name, record, plan.layout)
+  members = members_of(record, plan.layout)
+  add_declaration(edit out, name, members)
+  add_assertions(edit out, name, plan.layout, members)
   for rank, outcome in plan.outcomes {
     group = record.groups[rank]
     out.add("\n/* ")
@@ -34,22 +35,26 @@ pub fn render(name: Str, record: Record, plan: Plan) -> Text {
   out
 }
 
+data Member { name: Text, declaration: Text, bytes: ByteRange }
+
 // Each gap is a member too, or else a field could be inserted there without moving anything.
-fn add_declaration(edit out: Text, name: Str, record: Record, layout: Layout) {
+fn members_of(record: Record, layout: Layout) -> List<Member> {
   field_names = Set.of(record.fields.map(field => field.name))
-  out.add("struct {name} \{\n")
-  for slot in layout.slots() {
+  layout.slots().map(slot => {
+    bytes = slot.bytes
     if slot.field is some(id) {
       field = record.fields[id]
-      out.add("  _Alignas({field.align}) {declaration(field)};\n")
+      Member {
+        name: field.name,
+        declaration: "_Alignas({field.align}) {declaration(field)}",
+        bytes,
+      }
     } else {
-      var padding = "padding_{slot.bytes.start}"
-      while field_names.has(padding) { padding.push('_') }
-      out.add("  unsigned char {padding}[{slot.bytes.size()}];\n")
+      var name = "padding_{bytes.start}"
+      while field_names.has(name) { name.push('_') }
+      Member { name, declaration: "unsigned char {name}[{bytes.size()}]", bytes }
     }
-  }
-
-  out.add("};\n\n")
+  })
 }
 
 fn declaration(field: Field) -> Text {
@@ -57,15 +62,20 @@ fn declaration(field: Field) -> Text {
   "{c_type.words} {field.name}{c_type.bounds}"
 }
 
-fn add_assertions(edit out: Text, name: Str, record: Record, layout: Layout) {
+fn add_declaration(edit out: Text, name: Str, members: [Member]) {
+  out.add("struct {name} \{\n")
+  for member in members { out.add("  {member.declaration};\n") }
+  out.add("};\n\n")
+}
+
+fn add_assertions(edit out: Text, name: Str, layout: Layout, members: [Member]) {
   has_size = "sizeof(struct {name}) == {layout.size}"
   has_alignment = "_Alignof(struct {name}) == {layout.align}"
   out.add("_Static_assert({has_size} && {has_alignment}, \"{name} has changed\");\n")
-  for id in layout.order {
-    field = record.fields[id]
-    out.add("_Static_assert(offsetof(struct {name}, {field.name}) == {layout.bytes[id].start}")
-    out.add(" && sizeof(((struct {name} *)0)->{field.name}) == {field.size}")
-    out.add(", \"{name}.{field.name} has changed\");\n")
+  for member in members {
+    out.add("_Static_assert(offsetof(struct {name}, {member.name}) == {member.bytes.start}")
+    out.add(" && sizeof(((struct {name} *)0)->{member.name}) == {member.bytes.size()}")
+    out.add(", \"{name}.{member.name} has changed\");\n")
   }
 }
 

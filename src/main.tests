@@ -154,8 +154,10 @@ test "a header declares each field and each gap, under a name that no field has"
     _Static_assert(sizeof(struct table) == 32 && _Alignof(struct table) == 8, "table has changed");
     _Static_assert(offsetof(struct table, names) == 0 && sizeof(((struct table *)0)->names) == 16, "table.names has changed");
     _Static_assert(offsetof(struct table, padding_17) == 16 && sizeof(((struct table *)0)->padding_17) == 1, "table.padding_17 has changed");
+    _Static_assert(offsetof(struct table, padding_17__) == 17 && sizeof(((struct table *)0)->padding_17__) == 1, "table.padding_17__ has changed");
     _Static_assert(offsetof(struct table, grid) == 18 && sizeof(((struct table *)0)->grid) == 8, "table.grid has changed");
     _Static_assert(offsetof(struct table, padding_17_) == 26 && sizeof(((struct table *)0)->padding_17_) == 3, "table.padding_17_ has changed");
+    _Static_assert(offsetof(struct table, padding_29) == 29 && sizeof(((struct table *)0)->padding_29) == 3, "table.padding_29 has changed");
 
     #endif
 
@@ -263,8 +265,10 @@ test "a header clears and copies a group's padding, but never compares it" with 
     _Static_assert(sizeof(struct conn) == 24 && _Alignof(struct conn) == 8, "conn has changed");
     _Static_assert(offsetof(struct conn, token) == 0 && sizeof(((struct conn *)0)->token) == 5, "conn.token has changed");
     _Static_assert(offsetof(struct conn, is_open) == 5 && sizeof(((struct conn *)0)->is_open) == 1, "conn.is_open has changed");
+    _Static_assert(offsetof(struct conn, padding_6) == 6 && sizeof(((struct conn *)0)->padding_6) == 2, "conn.padding_6 has changed");
     _Static_assert(offsetof(struct conn, sent) == 8 && sizeof(((struct conn *)0)->sent) == 8, "conn.sent has changed");
     _Static_assert(offsetof(struct conn, port) == 16 && sizeof(((struct conn *)0)->port) == 2, "conn.port has changed");
+    _Static_assert(offsetof(struct conn, padding_18) == 18 && sizeof(((struct conn *)0)->padding_18) == 2, "conn.padding_18 has changed");
     _Static_assert(offsetof(struct conn, retries) == 20 && sizeof(((struct conn *)0)->retries) == 4, "conn.retries has changed");
 
     /* group key: whole, bytes 16..24, including 2 of padding */
