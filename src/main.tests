@@ -618,6 +618,42 @@ test "no group is split to put a field first, and no layout is printed without i
   })
 }
 
+test "a group may have a field's name only if it contains that field" with scenarios {
+  advice = "which isn't in this group: a group's own name comes first"
+  (input, message) = each(
+    (
+      "field sent 8 8\nfield received 8 8\nfield retries 4 4\ngroup sent received retries\n",
+      "line 4: 'sent' is the name of a field, {advice}",
+    ),
+    (
+      "field id 4 4\ngroup port id\nfield port 2 2\n",
+      "line 2: 'port' is the name of a field, {advice}",
+    ),
+  )
+  with_tool(() => {
+    expect run_command(each("", "--header conn"), input: input) == refusal(1, message)
+  })
+}
+
+test "a group that contains a field may have its name" with scenarios {
+  input = "field flags 2 2\nfield state 1 1\nfield id 4 4\ngroup flags state flags\n"
+  stdout = """
+    size 8, alignment 4, padding 1 (the least possible)
+
+    offset    size   align  field
+         0       2       2  flags
+         2       1       1  state
+         3       1          (padding)
+         4       4       4  id
+
+    group flags: whole, bytes 0..3
+
+    """
+  with_tool(() => {
+    expect run_command("", input: input) == CommandResult { stdout }
+  })
+}
+
 test "a header needs names that C allows, and the report doesn't" with scenarios {
   not_a_word = "can't be a name in a header: a name is made of ASCII letters, digits and _"
   (input, message) = each(
