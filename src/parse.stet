@@ -69,7 +69,20 @@ type Reader {
   largest_align: Alignment = 1,
 }
 
+// Whether each group that has a field's name contains that field.
+spec fn groups_have_namesakes(record: Record) -> Bool {
+  every group in record.groups {
+    every id, field in record.fields {
+      if field.name == group.name {
+        any member in group.members { member == id }
+      }
+    }
+  }
+}
+
 pub fn parse(input: [u8], needs_c_names: Bool = false) -> Record {
+  claim if succeeds { groups_have_namesakes(result) }
+
   var reader = Reader { needs_c_names }, number = 0
   var group_lines = List<(Int, Str)>(), first_lines = List<(Int, Str)>()
   for bytes in lines(input.strip_prefix("\u{feff}") else input) {

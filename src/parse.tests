@@ -43,6 +43,26 @@ test "a first line may stand above its field, which may be named first" {
   expect record.first == First { field: 1, line_number: 3 }
 }
 
+test "a group is accepted just if it contains any field that has its name" (seed: u64) {
+  var rng = random.new(seed)
+  names = ["a", "b", "c", "d"]
+  name = ["a", "b", "c", "d", "A", "ab"][rng.below(6)]
+  members = rng.sample(names, 1 + rng.below(4))
+  var text_lines = names.map(field => "field {field} 1 1")
+  rng.shuffle(edit text_lines)
+  at = rng.below(5)
+  text_lines.insert(at, "group {name} {members.join(" ")}")
+
+  record = parse(text_lines.join("\n"), needs_c_names: rng.chance(0.5)) catch e {
+    expect names.has(name) and not members.has(name)
+    expect e.message().starts_with("line {at + 1}: '{name}' ")
+    return
+  }
+
+  expect members.has(name) or not names.has(name)
+  expect record.groups[0].members.size == members.size
+}
+
 test "a field's line may end with a type, and with nothing else" {
   expect parse("field as 16 8 as char\t*  [2] # two").fields[0].c_type
     == CType { words: "char *", bounds: "[2]" }
