@@ -25,6 +25,7 @@ pub type Mistake =
   | repeated_first
   | unknown_field(Text)
   | repeated_member(Text)
+  | missing_namesake(Text)
   | too_large
 
 pub type Invalid = no_fields | on_line(number: Int, mistake: Mistake)
@@ -53,6 +54,8 @@ fn Mistake.message(self) -> Text {
     :repeated_first => "there's already a 'first' line"
     :unknown_field(name) => "there's no field named '{name}'"
     :repeated_member(name) => "the group lists '{name}' twice"
+    :missing_namesake(name) =>
+      "'{name}' is the name of a field, which isn't in this group: a group's own name comes first"
     :too_large => "with padding, the record could exceed 2^56 bytes"
   }
 }
@@ -68,6 +71,7 @@ type Reader {
   worst_end: Size = 0,
   largest_align: Alignment = 1,
 }
+  claim every id, field in @record.fields { @field_ids.get(field.name) == id }
 
 // Whether each group that has a field's name contains that field.
 spec fn groups_have_namesakes(record: Record) -> Bool {
@@ -115,6 +119,8 @@ fn lines(input: [u8]) -> List<[u8]> {
 }
 
 fn Reader.add_field(edit self, line: Str) {
+  claim @record.groups == old @record.groups
+
   words = line.words().list()
   [_, name, size_word, align_word, ..] = words else fail Mistake.malformed_field
   c_type = parse_ending(words[4..])
@@ -141,6 +147,8 @@ fn parse_ending(words: [Str]) -> CType? {
 }
 
 fn Reader.add_group(edit self, line: Str) {
+  claim if groups_have_namesakes(old @record) { groups_have_namesakes(@record) }
+
   words = line.words().list()
   [_, name, _, ..] = words else fail Mistake.empty_group
   if @needs_c_names and suffix_fault(name) is some(fault) { fail Mistake.bad_c_name(name, fault) }
@@ -157,6 +165,11 @@ fn Reader.add_group(edit self, line: Str) {
     if members[i - 1] == members[i] {
       fail Mistake.repeated_member(@record.fields[members[i]].name)
     }
+  }
+
+  // Most likely the group's name was forgotten, and its first field has been taken for that.
+  if @field_ids.get(name) is some(id) and not members.has(id) {
+    fail Mistake.missing_namesake(name)
   }
 
   _ = @group_names.add(name)
