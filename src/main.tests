@@ -654,6 +654,16 @@ test "a group that contains a field may have its name" with scenarios {
   })
 }
 
+test "a no-break space after a group's name doesn't hide its first field" with scenarios {
+  input = "field sent 8 8\nfield received 8 8\nfield retries 4 4\ngroup reset\u{a0}sent received retries\n"
+  with_tool(() => {
+    expect run_command("", input: input)
+      == refusal(1, "line 4: a name can't contain white space, but 'reset\u{a0}sent' has U+00A0")
+    result = run_command("--header conn", input: input)
+    expect result.exit_code == 1 and result.stdout == "" and result.stderr.contains("line 4: ")
+  })
+}
+
 test "a header needs names that C allows, and the report doesn't" with scenarios {
   not_a_word = "can't be a name in a header: a name is made of ASCII letters, digits and _"
   (input, message) = each(
