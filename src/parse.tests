@@ -26,6 +26,7 @@ test complaint {
   "field b 1 12"         => "line 2: an alignment is a power of two from 1 to 2^56, not '12'"
   "field b\u{1b} 1 1"    => "line 2: a name can't contain a control character"
   "group g\u{1b} a"      => "line 2: a name can't contain a control character"
+  "group g\u{b}a a"      => "line 2: a name can't contain a control character"
   "group g"              => "line 2: expected 'group NAME FIELD...', with at least one field"
   "group g a b"          => "line 2: there's no field named 'b'"
   "group g a a"          => "line 2: the group lists 'a' twice"
@@ -75,6 +76,26 @@ test "a field's line may end with a type, and with nothing else" {
 test "only a comment may hold bytes that aren't UTF-8" {
   expect complaint([0xff]) == "line 2: the line isn't UTF-8"
   expect complaint(['#', 0xff]) == "accepted"
+}
+
+// The characters outside ASCII that have Unicode's White_Space property.
+table is_white_space(code: Int) -> Bool {
+  0x85 or 0xa0 or 0x1680 or 0x2000..=0x200a => true
+  0x2028 or 0x2029 or 0x202f or 0x205f or 0x3000 => true
+  else                                      => false
+}
+
+test "no name has white space, though a comment may, and other printable characters are allowed" {
+  (prefix, suffix) = each(("", ""), ("x", ""), ("", "y"), ("x", "y"))
+  for code in 0x80..0x3100 {
+    char = Char.of(u32(code)) else panic("the surrogates come later")
+    name = "{prefix}{char}{suffix}"
+    is_allowed = not is_white_space(code) and not char.is_unsafe_to_print()
+    for line in ["field {name} 1 1", "group {name} a"] {
+      expect complaint(line).starts_with(if is_allowed { "accepted" } else { "line 2: a name " })
+      expect complaint("# {line}") == "accepted"
+    }
+  }
 }
 
 test "a comment ends at a carriage return" {
