@@ -16,6 +16,7 @@ pub type Mistake =
   | empty_group
   | malformed_first
   | unprintable_name
+  | space_in_name(Text, Char)
   | bad_c_name(Text, NameFault)
   | bad_size(Text)
   | bad_alignment(Text)
@@ -45,6 +46,8 @@ fn Mistake.message(self) -> Text {
     :empty_group => "expected 'group NAME FIELD...', with at least one field"
     :malformed_first => "expected 'first FIELD', with just one field"
     :unprintable_name => "a name can't contain a control character"
+    :space_in_name(name, space) =>
+      "a name can't contain white space, but '{name}' has U+{Int(space).hex(4).upper_ascii()}"
     :bad_c_name(name, fault) => fault.message(name)
     :bad_size(word) => "a size is a number of bytes from 1 to 2^56, not '{word}'"
     :bad_alignment(word) => "an alignment is a power of two from 1 to 2^56, not '{word}'"
@@ -184,10 +187,12 @@ fn Reader.set_first(edit self, line: Str, line_number: Int) {
   @record.first = First { field, line_number }
 }
 
-// Names are printed as they are, so they mustn't be able to control a terminal.
+// Names are printed as they are, so they mustn't be able to control a terminal. Nor may one look
+// like two words, as it would with a no-break space.
 fn check_name(name: Str) {
   for char in name.chars {
     if char.is_unsafe_to_print() { fail Mistake.unprintable_name }
+    if char.is_space() { fail Mistake.space_in_name(name, char) }
   }
 }
 
