@@ -664,6 +664,39 @@ test "a no-break space after a group's name doesn't hide its first field" with s
   })
 }
 
+test "a field can't have the name that the report gives a gap" with scenarios {
+  with_tool(() => {
+    result = run_command(each("", "--header s"), input: "field id 4 4\nfield (padding) 1 1\n")
+    expect result.exit_code == 1 and result.stdout == ""
+    expect result.stderr.contains("line 2: '(padding)' ")
+  })
+}
+
+test "a group can, and a field can have one like it" with scenarios {
+  input = """
+    field größe 4 4   # in\u{a0}bytes
+    field (spare) 2 2
+    field padding 1 1
+    group (padding) (spare) padding
+
+    """
+  stdout = """
+    size 8, alignment 4, padding 1 (the least possible)
+
+    offset    size   align  field
+         0       4       4  größe
+         4       2       2  (spare)
+         6       1       1  padding
+         7       1          (padding)
+
+    group (padding): whole, bytes 4..7
+
+    """
+  with_tool(() => {
+    expect run_command("", input: input) == CommandResult { stdout }
+  })
+}
+
 test "a header needs names that C allows, and the report doesn't" with scenarios {
   not_a_word = "can't be a name in a header: a name is made of ASCII letters, digits and _"
   (input, message) = each(
