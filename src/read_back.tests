@@ -200,3 +200,18 @@ test "every line is true when a field has to come first, and it does" (seed: u64
   drawn = random_record(edit rng, field_count, rng.below(20))
   expect_true_report(edit rng, with_any_first(edit rng, drawn))
 }
+
+test "no field's row ends as a gap's does, whichever of a report's words is its name" {
+  sample = parse("field a 1 1\nfield b 4 4\nfield c 4 4\ngroup x a b\ngroup y b c\ngroup z c a")
+  for word in render(sample, plan(sample)).words() {
+    input = "field {word} 1 1\nfield other 4 4\nfirst {word}"
+    record = parse(input) catch _ {
+      expect word == "(padding)"
+      continue
+    }
+
+    report = render(record, plan(record))
+    labels = report.lines()[3..].map(row => row.words().last())
+    expect labels.size == 3 and labels[0] == word and labels[1] != word
+  }
+}
