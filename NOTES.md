@@ -32,7 +32,7 @@
 - A size is at least 1 and needn't be a multiple of the alignment, which is a power of two. There are no bit fields.
 - A record is refused if it has no fields, or if its size could exceed 2^56 bytes with the most padding before every field.
 - A line ends at LF, CR LF or a lone CR.
-- Without `--header`, a name is any word without `#`, control characters or any of Unicode's white space. A comment may have them. No two fields share a name, and no two groups do.
+- Without `--header`, a name is any word without `#`, control characters or any of Unicode's white space. A comment may have them. A field can't be named `(padding)`, though a group can. No two fields share a name, and no two groups do.
 - A group may name a field that's declared below it. It's refused if it's empty or names a field twice.
 - A field's line may end with `as TYPE`. Anything else after the alignment is a mistake, with or without `--header`. Only a type's first word has to begin with a letter or `_`, and any run of spaces or tabs counts as one space.
 - With `--header NAME`, names have only ASCII letters, digits and `_`. NAME and a field's name can't begin with a digit or be a keyword, but a group's can. NAME is checked before the record is read.

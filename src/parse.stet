@@ -7,7 +7,7 @@
 //
 // A # starts a comment. Groups are listed from the most important to the least.
 import ./c_syntax { CType, NameFault, name_fault, parse_type, suffix_fault }
-import ./record { Alignment, Field, FieldId, FieldSize, First, Group, Record, max_bytes }
+import ./record { Alignment, Field, FieldId, FieldSize, First, Group, Record, gap_label, max_bytes }
 
 pub type Mistake =
   | not_utf8
@@ -17,6 +17,7 @@ pub type Mistake =
   | malformed_first
   | unprintable_name
   | space_in_name(Text, Char)
+  | field_named_as_gap
   | bad_c_name(Text, NameFault)
   | bad_size(Text)
   | bad_alignment(Text)
@@ -48,6 +49,7 @@ fn Mistake.message(self) -> Text {
     :unprintable_name => "a name can't contain a control character"
     :space_in_name(name, space) =>
       "a name can't contain white space, but '{name}' has U+{Int(space).hex(4).upper_ascii()}"
+    :field_named_as_gap => "'{gap_label}' can't be a field's name, since it marks a gap"
     :bad_c_name(name, fault) => fault.message(name)
     :bad_size(word) => "a size is a number of bytes from 1 to 2^56, not '{word}'"
     :bad_alignment(word) => "an alignment is a power of two from 1 to 2^56, not '{word}'"
@@ -129,6 +131,7 @@ fn Reader.add_field(edit self, line: Str) {
   c_type = parse_ending(words[4..])
   if @needs_c_names and name_fault(name) is some(fault) { fail Mistake.bad_c_name(name, fault) }
   check_name(name)
+  if name == gap_label { fail Mistake.field_named_as_gap }
   if @field_ids.has(name) { fail Mistake.repeated_field(name) }
   size = parse_size(size_word) else fail Mistake.bad_size(size_word)
   align = parse_alignment(align_word) else fail Mistake.bad_alignment(align_word)

@@ -204,7 +204,7 @@ test "every line is true when a field has to come first, and it does" (seed: u64
 test "no field's row ends as a gap's does, whichever of a report's words is its name" {
   sample = parse("field a 1 1\nfield b 4 4\nfield c 4 4\ngroup x a b\ngroup y b c\ngroup z c a")
   for word in render(sample, plan(sample)).words() {
-    input = "field {word} 1 1\nfield other 4 4\nfirst {word}"
+    input = "field {word} 1 1\nfield wide 4 4\nfirst {word}"
     record = parse(input) catch _ {
       expect word == "(padding)"
       continue

@@ -4,6 +4,9 @@ import ./c_syntax { CType }
 // No offset exceeds this, which leaves room to add offsets together without overflow.
 pub const max_bytes = 1 << 56
 
+// What the report shows in place of a name for a gap, so no field may be called this.
+pub const gap_label = "(padding)"
+
 // A field's index in `Record.fields`.
 pub type FieldId = u32
 

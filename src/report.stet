@@ -2,7 +2,7 @@
 import ./conflict { Conflict }
 import ./layout { ByteRange, Layout }
 import ./plan { Blocked, Plan }
-import ./record { Group, Record }
+import ./record { Group, Record, gap_label }
 
 pub fn render(record: Record, plan: Plan) -> Text {
   var out = "{summary(record, plan)}\n\n"
@@ -33,7 +33,7 @@ fn add_fields(edit out: Text, record: Record, layout: Layout) {
       field = record.fields[id]
       add_row(edit out, width, ["{slot.bytes.start}", "{field.size}", "{field.align}"], field.name)
     } else {
-      add_row(edit out, width, ["{slot.bytes.start}", "{slot.bytes.size()}", ""], "(padding)")
+      add_row(edit out, width, ["{slot.bytes.start}", "{slot.bytes.size()}", ""], gap_label)
     }
   }
 }
