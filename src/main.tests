@@ -697,6 +697,13 @@ test "a group can, and a field can have one like it" with scenarios {
   })
 }
 
+test "a type without its 'as' isn't refused as if types weren't allowed" with scenarios {
+  with_tool(() => {
+    expect run_command(each("", "--header s"), input: "field id 4 4 uint32_t\n")
+      == refusal(1, "line 1: expected 'field NAME SIZE ALIGNMENT', which may end with 'as TYPE'")
+  })
+}
+
 test "a header needs names that C allows, and the report doesn't" with scenarios {
   not_a_word = "can't be a name in a header: a name is made of ASCII letters, digits and _"
   (input, message) = each(
