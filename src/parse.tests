@@ -73,6 +73,20 @@ test "a field's line may end with a type, and with nothing else" {
     == "line 2: expected a type such as 'char *' or 'int[ROWS][4]', but found 'void (*)(void)'"
 }
 
+test "a line of the wrong form is told every word that its fullest form has" {
+  form = each("field NAME SIZE ALIGNMENT as TYPE", "group NAME FIELD", "first FIELD")
+  keyword = form.cut(' ').0
+  var told_count = 0
+  for ending in ["", "b", "b 1", "b 1 1 char", "b 1 1 as", "b 1 1 : char", "b 1 1 const char *"] {
+    told = complaint("{keyword} {ending}")
+    if not told.contains("expected") { continue }
+    told_count += 1
+    for word in form.words() { expect told.split_in(ascii_set(" '.")).has(word) }
+  }
+
+  expect told_count >= 2
+}
+
 test "only a comment may hold bytes that aren't UTF-8" {
   expect complaint([0xff]) == "line 2: the line isn't UTF-8"
   expect complaint(['#', 0xff]) == "accepted"
