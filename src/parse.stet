@@ -43,7 +43,7 @@ fn Mistake.message(self) -> Text {
   match self {
     :not_utf8 => "the line isn't UTF-8"
     :unknown_keyword(word) => "expected 'field', 'group' or 'first', but found '{word}'"
-    :malformed_field => "expected 'field NAME SIZE ALIGNMENT'"
+    :malformed_field => "expected 'field NAME SIZE ALIGNMENT', which may end with 'as TYPE'"
     :empty_group => "expected 'group NAME FIELD...', with at least one field"
     :malformed_first => "expected 'first FIELD', with just one field"
     :unprintable_name => "a name can't contain a control character"

@@ -15,10 +15,12 @@ fn complaint(line: [u8]) -> Text {
   "accepted"
 }
 
+const field_form = "expected 'field NAME SIZE ALIGNMENT', which may end with 'as TYPE'"
+
 test complaint {
   "feild b 1 1"          => "line 2: expected 'field', 'group' or 'first', but found 'feild'"
-  "field b 1"            => "line 2: expected 'field NAME SIZE ALIGNMENT'"
-  "field b 1 1 1"        => "line 2: expected 'field NAME SIZE ALIGNMENT'"
+  "field b 1"            => "line 2: {field_form}"
+  "field b 1 1 1"        => "line 2: {field_form}"
   "field a 1 1"          => "line 2: there's already a field named 'a'"
   "field b 0 1"          => "line 2: a size is a number of bytes from 1 to 2^56, not '0'"
   "field b -1 1"         => "line 2: a size is a number of bytes from 1 to 2^56, not '-1'"
@@ -68,7 +70,7 @@ test "a field's line may end with a type, and with nothing else" {
   expect parse("field as 16 8 as char\t*  [2] # two").fields[0].c_type
     == CType { words: "char *", bounds: "[2]" }
   expect complaint(each("field b 1 1 as", "field b 1 1 char", "field b 1 1 AS char"))
-    == "line 2: expected 'field NAME SIZE ALIGNMENT'"
+    == "line 2: {field_form}"
   expect complaint("field b 8 8 as void (*)(void)")
     == "line 2: expected a type such as 'char *' or 'int[ROWS][4]', but found 'void (*)(void)'"
 }
