@@ -383,3 +383,19 @@ test "scalars and arrays with no groups cost no bytes, whichever is first" (seed
   Plan { layout, is_smallest, .. } = plan(record)
   expect is_smallest and layout.size == record.field_bytes().round_up(layout.align)
 }
+
+// Reads fields that are written as size/alignment, and have no groups.
+fn ungrouped(fields: Str) -> Record {
+  var text = ""
+  for id, field in fields.words().list() { text.add("field f{id} {field.replace("/", " ")}\n") }
+  parse(text)
+}
+
+test "22 fields that begin with the fourth don't grow when it's named first" {
+  record = ungrouped("""
+    12/32 4/4 12/4 64/64 16/32 18/64 12/4 2/64 16/64 16/16 15/1
+    13/1 15/32 13/64 2/2 7/4 17/1 48/16 10/2 32/32 32/64 8/4
+    """)
+  layout = plan(each(record, with_first(record, 3))).layout
+  expect layout.size == 384 and layout.order[0] == 3
+}
