@@ -70,6 +70,14 @@ pub fn plan(record: Record) -> Plan {
     is_listed_or_smaller(result.layout, record)
   }
 
+  // Naming the field that the layout would begin with anyway never makes the record larger.
+  claim if succeeds
+      and record.first is some(first)
+      and not result.layout.is_least_of_all(record.fields) {
+    free = plan(record.without_first()).layout
+    if free.bytes[first.field].start == 0 { result.layout.size <= free.size }
+  }
+
   // These hold because every plan is checked before it's returned.
   claim if succeeds and record.first is some(first) { result.layout.bytes[first.field].start == 0 }
   claim if fails blocked { record.first == blocked.first and blocked.is_real(record) }

@@ -399,3 +399,25 @@ test "22 fields that begin with the fourth don't grow when it's named first" {
   layout = plan(each(record, with_first(record, 3))).layout
   expect layout.size == 384 and layout.order[0] == 3
 }
+
+fn expect_no_growth_if_first_anyway(edit rng: random.Rng) {
+  field_count = 20 + rng.below(30)
+  var record = jigsaw_record(edit rng, field_count, 64 << rng.below(5))
+  if rng.chance(0.5) { record.groups.clear() }
+  free = plan(record).layout
+  named = plan(with_first(record, free.order[0])).layout
+  expect named.size <= free.size and named.order[0] == free.order[0]
+  expect whole_groups(record, named) == whole_groups(record, free)
+}
+
+test "naming the field that a layout begins with never makes the record larger" (seed: u64) {
+  var rng = random.new(seed)
+  expect_no_growth_if_first_anyway(edit rng)
+}
+
+// Few records are tight enough to tempt it, so a handful of seeds could miss them.
+test "that holds for a fixed run of 60 records" {
+  set_time_limit(120s)
+  var rng = random.new(1)
+  for _ in 0..60 { expect_no_growth_if_first_anyway(edit rng) }
+}

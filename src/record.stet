@@ -34,6 +34,8 @@ pub fn Record.may_begin_with(self, field: FieldId) -> Bool {
   first.field == field
 }
 
+pub fn Record.without_first(self) -> Record { Record { ..self, first: none } }
+
 // Returns the record's size without any padding.
 pub fn Record.field_bytes(self) -> Int { @fields.sum(field => field.size) }
 
