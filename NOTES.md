@@ -18,6 +18,7 @@
 12. Whenever a layout is printed, the field that I put first is at offset 0.
 13. A record with no `first` line gets the same report and header as it did before there was such a line, apart from the assertions for padding, unless it has one of the newer mistakes.
 14. If a record is accepted, a group that has a field's name contains that field.
+15. If a record's layout already begins with a field, naming that field in a `first` line never makes the record larger.
 
 ## Other rules
 - A range may span padding. Nothing is done to move that padding out of a group, even where it would cost no bytes.

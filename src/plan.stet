@@ -113,7 +113,14 @@ pub fn plan(record: Record) -> Plan {
     panic("the first field is at offset 0")
   }
 
-  is_smallest = has_no_padding_to_save(layout, record) or arrangement.is_best
+  // Searches are bounded, so the one without a first field may begin with it too, and do better.
+  is_least_of_all = has_no_padding_to_save(layout, record)
+  if record.first is some(first) and not is_least_of_all {
+    free = plan(record.without_first())
+    if free.layout.bytes[first.field].start == 0 and free.layout.size < layout.size { return free }
+  }
+
+  is_smallest = is_least_of_all or arrangement.is_best
   outcomes = outcomes_in(layout, record, is_kept, blockers)
   for rank in 0..outcomes.size {
     if not is_justified(record, outcomes, rank) { panic("a group is split only by a conflict") }
