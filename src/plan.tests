@@ -421,3 +421,12 @@ test "that holds for a fixed run of 60 records" {
   var rng = random.new(1)
   for _ in 0..60 { expect_no_growth_if_first_anyway(edit rng) }
 }
+
+test "a link and three other fields fill the page before a page-aligned one" {
+  record = ungrouped("""
+    16/8 8/8 48/8 8/8 512/8 1/1 64/1 16/8 4/2 24/8 40/8 48/8 40/8 256/8
+    4/1 24/2 256/4 40/8 8/4 128/8 512/8 16/8 2048/4096 4071/1
+    """)
+  Plan { layout, is_smallest, .. } = plan(with_first(record, 0))
+  expect layout.size == 8192 and is_smallest and layout.order[0] == 0
+}
