@@ -3,7 +3,7 @@
 import random
 import ./brute_force { end_of, has_order, keep_by_rank, random_sets }
 import ./record { Field }
-import ./samples { random_fields }
+import ./samples { paged_record, random_fields }
 
 // A set of up to 126 fields, with a bit for each.
 type Mask = i128
@@ -136,6 +136,23 @@ fn least_length(blocks: [Block], sets: [Mask], leader: Mask, start: Int, limit: 
   (try selections.values().first()).0 - start
 }
 
+// Returns the least size of a record with no groups that begins with field 0, if field 1 has the
+// largest alignment and the rest are scalars and arrays. Any selection of those fits, by ascending
+// alignment, in as many bytes as it has before a multiple of field 1's.
+pub fn least_paged_size(fields: [Field]) -> Int {
+  page_size = fields[1].align
+  var can_end_at = List.filled_by(page_size, end => end == fields[0].size % page_size)
+  for field in fields[2..] {
+    can_end_at = List.filled_by(page_size, end => {
+      can_end_at[end] or can_end_at[(end - field.size).floor_mod(page_size)]
+    })
+  }
+
+  var gap = 0
+  while not can_end_at[(-gap).floor_mod(page_size)] { gap += 1 }
+  (fields.sum(field => field.size) + gap).round_up(page_size)
+}
+
 fn kept_sets(count: Int, sets: [List<u32>]) -> List<List<u32>> {
   var kept = List<List<u32>>()
   for set in sets {
@@ -188,4 +205,10 @@ test "40 pairs of a byte and a word fit in 24 bytes for each two pairs" {
 
   sets = List.filled_by(40, pair => [u32(2 * pair), u32(2 * pair + 1)].list())
   expect can_fit(fields, sets, 480) and not can_fit(fields, sets, 479)
+}
+
+test "adding up the fields before a page gives the same least size as the search" (seed: u64) {
+  var rng = random.new(seed)
+  fields = paged_record(edit rng, 64 << rng.below(4)).fields.first_items(3 + rng.below(9)).list()
+  expect least_paged_size(fields) == least_size(fields, [], first: 0)
 }

@@ -1,11 +1,11 @@
 import random
 import ./brute_force { all_but, end_of, has_order, is_together, keep_by_rank }
-import ./least_size { can_fit, least_size }
+import ./least_size { can_fit, least_paged_size, least_size }
 import ./parse { parse }
 import ./record { Alignment, Field, FieldSize, Group }
 import ./samples {
-  jigsaw_record, ordinary_record, random_fields, random_record, relisted, roomy_record,
-  with_any_first, with_first,
+  jigsaw_record, ordinary_record, paged_record, random_fields, random_record, relisted,
+  roomy_record, with_any_first, with_first,
 }
 
 fn whole_groups(record: Record, layout: Layout) -> List<Bool> {
@@ -429,4 +429,40 @@ test "a link and three other fields fill the page before a page-aligned one" {
     """)
   Plan { layout, is_smallest, .. } = plan(with_first(record, 0))
   expect layout.size == 8192 and is_smallest and layout.order[0] == 0
+}
+
+test "scalars and arrays fill the gap between a first field and a page, if any of them can" (
+  seed: u64,
+) {
+  var rng = random.new(seed)
+  record = paged_record(edit rng, if rng.chance(0.5) { 4096 } else { 128 << rng.below(5) })
+  expect plan(with_first(record, 0)).layout.size == least_paged_size(record.fields)
+}
+
+// Either of the two can come first, since whole pages can change places.
+test "they also fill the gap between two fields that start pages, with no first line" (seed: u64) {
+  var rng = random.new(seed), record = paged_record(edit rng, 4096)
+  record.fields[0].align = 4096
+  expect plan(record).layout.size <= least_paged_size(record.fields)
+}
+
+test "records that need no padding nearly always get none, with groups or larger pages too" {
+  set_time_limit(120s)
+  var rng = random.new(1), full_count = 0, missed_count = 0
+  while full_count < 50 {
+    var record = paged_record(edit rng, 4096 << rng.below(2))
+    if least_paged_size(record.fields) > record.field_bytes() { continue }
+
+    // Whatever order has no padding, groups of its neighbors don't rule it out.
+    layout = plan(with_first(record, 0)).layout
+    for rank in 0..rng.below(6) {
+      at = rng.below(record.fields.size - 1)
+      record.groups.push(Group { name: "g{rank}", members: layout.order[at..at + 2].sorted() })
+    }
+
+    full_count += 1
+    missed_count += Int(plan(with_first(record, 0)).layout.size > record.field_bytes())
+  }
+
+  expect missed_count <= 1
 }

@@ -135,3 +135,22 @@ pub fn roomy_record(edit rng: random.Rng, line_count: Int, line_size: Int) -> Re
   rng.shuffle(edit order)
   relisted(Record { fields, groups }, order)
 }
+
+// A link, 20 to 60 scalars and arrays, a field that starts a page, and a reserve that brings the
+// total to whole pages. The link is field 0, and the page's is field 1.
+pub fn paged_record(edit rng: random.Rng, page_size: Int) -> Record {
+  link = [(16, 8), (8, 8), (4, 4), (1, 1)][rng.below(4)]
+  paged_size = if rng.chance(0.5) { page_size / 2 } else { rng.between(1, page_size) }
+  var kinds: List<(Int, Int)> = [link, (paged_size, page_size)]
+  for _ in 0..rng.between(20, 60) {
+    align = min(1 << rng.below(6), 8)
+    kinds.push((align * [1, 1, 2, 3, 5, 6, 16, 32, 64][rng.below(9)], align))
+  }
+
+  kinds.push((page_size - kinds.sum(((size, _)) => size) % page_size, 1))
+  fields = List.filled_by(kinds.size, id => {
+    Field { name: "f{id}", size: FieldSize(kinds[id].0), align: Alignment(kinds[id].1) }
+  })
+
+  Record { fields, groups: [] }
+}
