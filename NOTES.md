@@ -16,7 +16,7 @@
 10. The header has the report's layout, and its members account for every byte, so inserting a field anywhere stops my build. So does changing the offset or size of any member, padding included.
 11. Types never change the layout or the report.
 12. Whenever a layout is printed, the field that I put first is at offset 0.
-13. A record with no `first` line gets the same report and header as it did before there was such a line, apart from the assertions for padding, unless it has one of the newer mistakes.
+13. A record with no `first` line prints as it always did, except for a smaller layout, the assertions for padding, and the names and groups that are now mistakes.
 14. If a record is accepted, a group that has a field's name contains that field.
 15. If a record's layout already begins with a field, naming that field in a `first` line never makes the record larger.
 
@@ -27,7 +27,8 @@
 - The search for less padding is bounded, so a size that isn't called the least may be larger than it has to be.
 - The listed order is kept as it is, unless another is smaller or keeps another group whole, or it doesn't begin with the `first` field.
 - `first FIELD` may stand anywhere in the record, and adds no line to the report or the header. It's a mistake if it has no name, several, or one that no field has, or if it's the second such line.
-- A `first` line never changes which groups are whole, and such a record gets its least size as reliably as any other.
+- A `first` line never changes which groups are whole.
+- Scalars and arrays nearly always fill the gap between a `first` field and one over-aligned field, if any selection of them can. But the line can still make the least size harder to find, in a record with few bytes to spare that has several over-aligned fields, or one in a group.
 - The groups that are named when a `first` line is refused are kept ones. They really do rule it out, and wouldn't if any one of them were dropped.
 - The record starts at a multiple of its alignment, and its size is rounded up to the next one, as in C.
 - A size is at least 1 and needn't be a multiple of the alignment, which is a power of two. There are no bit fields.

@@ -3,6 +3,7 @@
 // The best way to arrange a subtree depends on where it starts, but only modulo its alignment. So,
 // from the leaves up, each node gets a few arrangements that between them suit every start. Then,
 // from the root down, each node uses the one that suits the offset that it has reached.
+import ./gaps { fill_gaps }
 import ./packing { Packer, Packing, Part }
 import ./record { Alignment, Field, FieldId }
 import ./shape { Shape, empty_shape }
@@ -15,6 +16,9 @@ const fewest_starts = 8
 
 // The searches of all the free nodes share this many states, by their numbers of children.
 const search_budget = 1 << 20
+
+// Filling gaps gets one try for this many states. That's enough for 60 fields before a page.
+const states_per_try = 4
 
 // The fields in order, and whether it's certain that no permitted order ends sooner.
 pub data Arrangement { order: List<FieldId>, is_best: Bool }
@@ -87,11 +91,12 @@ fn Arranger.arrange_node(edit self, tree: Tree, node: NodeId, known_start: Int?)
 
   var shapes = List<Shape>(), start = first_start
   while start <= last_start {
-    Packing { order, is_best } = match packer {
+    var Packing { order, is_best } = match packer {
       some(free) => free.pack(start, budget)
       none => Packing { order: @better_direction(children, start), is_best: true }
     }
 
+    if known_start is not none and not is_best { @try_filling_gaps(edit order, start, budget) }
     shape = @shape_of(order, start)
     shapes.push(shape)
     @child_orders[node].push(order)
@@ -104,6 +109,16 @@ fn Arranger.arrange_node(edit self, tree: Tree, node: NodeId, known_start: Int?)
   }
 
   @parts[node] = Part(shapes)
+}
+
+// Only replaces the order to save a whole multiple of the alignment, since sizes go up by those.
+fn Arranger.try_filling_gaps(self, edit order: List<NodeId>, start: Int, budget: Int) {
+  shape = @shape_of(order, start)
+  goal = shape.end(start).round_up(shape.align) - shape.align
+  if start + order.sum(node => @parts[node].length) > goal { return }
+
+  filled = fill_gaps(@parts, order, start, budget / states_per_try)
+  if @shape_of(filled, start).end(start) <= goal { order = filled }
 }
 
 fn Arranger.better_direction(self, chain: [NodeId], start: Int) -> List<NodeId> {

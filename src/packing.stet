@@ -29,7 +29,7 @@ pub fn Part.best_shape(self, start: Int) -> Int {
 pub fn Part.end(self, start: Int) -> Int { @shapes[@best_shape(start)].end(start) }
 
 // The padding that it has from this start, beyond the least that it can have.
-fn Part.waste(self, start: Int) -> Int { @end(start) - start - @length }
+pub fn Part.waste(self, start: Int) -> Int { @end(start) - start - @length }
 
 // Parts that can stand in for each other, since they differ only by multiples of every alignment.
 type Pile { part: Part, ids: List<u32> }
