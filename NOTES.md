@@ -1,7 +1,7 @@
 # Notes
 
 ## Open questions about the spec
-- **What should happen if the kept groups don't let my `first` field come first?** With groups `a b` and `b c`, `first b` can only be obeyed by splitting one of them, which rule 3 and SPEC.md forbid, and ignoring it would break rule 12. So the record is refused, however low those groups rank: exit code 1, nothing on standard output, and a message with the `first` line's number and the groups in the way. If `first` should outrank groups instead, rules 3 and 4 have to change, and the report needs a way to give it as a split's reason.
+None.
 
 ## Rules that must always hold
 1. Every field is placed once, at a multiple of its alignment, inside the record, and shares no byte with another.
@@ -27,7 +27,7 @@
 - The search for less padding is bounded, so a size that isn't called the least may be larger than it has to be.
 - The listed order is kept as it is, unless another is smaller or keeps another group whole, or it doesn't begin with the `first` field.
 - `first FIELD` may stand anywhere in the record, and adds no line to the report or the header. It's a mistake if it has no name, several, or one that no field has, or if it's the second such line.
-- A `first` line never changes which groups are whole.
+- A `first` line never changes which groups are whole. If the kept ones don't let the field come first, the record is refused, however low they rank.
 - Scalars and arrays nearly always fill the gap between a `first` field and one over-aligned field, if any selection of them can. But the line can still make the least size harder to find, in a record with few bytes to spare that has several over-aligned fields, or one in a group.
 - The groups that are named when a `first` line is refused are kept ones. They really do rule it out, and wouldn't if any one of them were dropped.
 - The record starts at a multiple of its alignment, and its size is rounded up to the next one, as in C.
