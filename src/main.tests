@@ -31,6 +31,8 @@ test "--help gives the form of a field's line" {
 
 test "a missing file or a second one exits with 2" {
   expect run_tool("x") == error_exit(2, `"x": no such file or folder`)
+  expect run_tool("--header conn missing.txt")
+    == error_exit(2, `"missing.txt": no such file or folder`)
   expect run_tool("pair pair", files: [("pair", pair)]).exit_code == 2
 }
 

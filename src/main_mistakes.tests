@@ -10,6 +10,16 @@ test "a mistake in the record exits with 1" {
   expect run_tool("") == error_exit(1, "the record has no fields")
 }
 
+test "a mistake in a field is reported before one in a group or a first line above it" {
+  expect run_tool("", "first nobody\ngroup key id id\nfield id 4 4\nfield id 4 3\n")
+    == error_exit(1, "line 4: there's already a field named 'id'")
+}
+
+test "a record that could be too large is refused at the field that makes it so" {
+  expect run_tool("", "field tag 1 1\nfield rest 72057594037927936 1\n")
+    == error_exit(1, "line 2: with padding, the record could exceed 2^56 bytes")
+}
+
 // Types
 
 test "a type that can't go in a header is a mistake, even for a report" {
@@ -111,5 +121,19 @@ test "no group is split to put a field first, and no layout is printed without i
     group zx z x
     """
   expect run_tool(each("", "--header point"), input)
+    == error_exit(1, "line 4: 'y' can't come first, since that would split xy or yz")
+}
+
+test "a refused first line doesn't name a group that isn't in its way" {
+  input = """
+    field x 4 4
+    field y 4 4
+    field z 4 4
+    first y
+    group xy x y
+    group all x y z
+    group yz y z
+    """
+  expect run_tool("", input)
     == error_exit(1, "line 4: 'y' can't come first, since that would split xy or yz")
 }

@@ -41,6 +41,32 @@ test complaint {
   "field größe 1 1"      => "accepted"
 }
 
+test "of a line's mistakes, its form's come first, then its name's, and then the rest" {
+  (line, mistake) = each(
+    ("field a\u{1b} 0 3 char", Mistake.malformed_field),
+    ("field a\u{1b} 0 3 as (", :bad_type("(")),
+    ("field a\u{1b}\u{a0} 0 3", :unprintable_name),
+    ("field a\u{a0}\u{1b} 0 3", :space_in_name("a\u{a0}\u{1b}", '\u{a0}')),
+    ("field (padding) 0 3", :field_named_as_gap),
+    ("field a 0 3", :repeated_field("a")),
+    ("field c 0 3", :bad_size("0")),
+    ("field c {max_bytes} 3", :bad_alignment("3")),
+    ("group a\u{1b}", :empty_group),
+    ("group a\u{1b} b b c", :unprintable_name),
+    ("group g b b c", :repeated_group("g")),
+    ("group a b b c", :unknown_field("c")),
+    ("group a b b", :repeated_member("b")),
+  )
+  expect parse("field a 1 1\nfield b 1 1\ngroup g a\n{line}") fails invalid
+    and invalid == :on_line(4, mistake)
+}
+
+test "for a header, a name that C doesn't allow is reported before any other fault in it" {
+  (line, name) = each(("field (padding) 0 3", "(padding)"), ("group g\u{1b} c", "g\u{1b}"))
+  expect parse(line, needs_c_names: true) fails invalid
+    and invalid == :on_line(1, :bad_c_name(name, :not_a_word))
+}
+
 test "a first line may stand above its field, which may be named first" {
   record = parse("field a 1 1\n\n  first\tfirst# the tag\nfield first 1 1")
   expect record.first == First { field: 1, line_number: 3 }
