@@ -3,14 +3,14 @@ import ./arrange { arrange }
 import ./conflict { Conflict }
 import ./evidence { find_evidence }
 import ./layout { ByteRange, Layout, little_padding_is_least }
-import ./orderings { Orderings }
 import ./overlaps { Overlaps }
+import ./ranking { Ranking, Verdict, rank_groups, try_to_keep }
 import ./record { FieldId, First, Group, Rank, Record, packed_size }
 import ./rivals { find_rivals }
 
 part proofs/plan
 
-// What became of a group. It has a conflict just if it was split.
+// Where a group's bytes are. It has a conflict just if it was split.
 pub data Outcome { ranges: List<ByteRange>, conflict: Conflict? }
 
 pub data Plan {
@@ -91,24 +91,18 @@ pub fn plan(record: Record) -> Plan {
     }
   }
 
-  var orderings = Orderings(record.fields.size), is_kept = List<Bool>()
-  var blockers = List<List<FieldId>>()
-  for group in record.groups {
-    is_kept.push(orderings.keep_together(group.members))
-    blockers.push(orderings.blockers)
-    orderings.forget_history()
-  }
+  var Ranking { orderings, verdicts } = rank_groups(record.fields.size, record.groups)
 
   // A field is at one end just if all the others are together, and any order can be reversed.
   if record.first is some(first) {
     others = all_others(record, first.field)
-    if not orderings.keep_together(others.members) {
+    if try_to_keep(edit orderings, others) is :ruled_out(_) {
       fail Blocked { first, rivals: rivals_of(others, record) }
     }
   }
 
   arrangement = arrange(orderings.tree, record.fields, record.first?.field)
-  layout = listed_or(Layout(record.fields, arrangement.order), record, is_kept)
+  layout = listed_or(Layout(record.fields, arrangement.order), record, verdicts)
   if record.first is some(first) and layout.bytes[first.field].start != 0 {
     panic("the first field is at offset 0")
   }
@@ -121,7 +115,7 @@ pub fn plan(record: Record) -> Plan {
   }
 
   is_smallest = is_least_of_all or arrangement.is_best
-  outcomes = outcomes_in(layout, record, is_kept, blockers)
+  outcomes = outcomes_in(layout, record, verdicts)
   for rank in 0..outcomes.size {
     if not is_justified(record, outcomes, rank) { panic("a group is split only by a conflict") }
   }
@@ -205,30 +199,29 @@ fn is_justified(record: Record, outcomes: [Outcome], rank: Int) -> Bool {
     and conflict.rivals.all(rival => rival < rank and outcomes[rival].ranges.size == 1)
 }
 
-fn outcomes_in(
-  layout: Layout,
-  record: Record,
-  is_kept: [Bool],
-  blockers: [List<FieldId>],
-) -> List<Outcome> {
+fn outcomes_in(layout: Layout, record: Record, verdicts: [Verdict]) -> List<Outcome> {
   claim result.size == record.groups.size
-  claim every rank, outcome in result { (outcome.conflict is none) == is_kept[rank] }
+  claim every rank, outcome in result { (outcome.conflict is none) == (verdicts[rank] is :kept) }
   claim every rank, group in record.groups { layout.is_covered(group.members, result[rank].ranges) }
   claim every rank, group in record.groups { layout.is_fitted(group.members, result[rank].ranges) }
 
   runs = record.groups.map(group => layout.runs(group.members))
-  kept_runs =
-    List.filled_by(runs.size, rank => if is_kept[rank] { some(runs[rank][0]) } else { none })
+  kept_runs = List.filled_by(runs.size, rank => if verdicts[rank] is :kept {
+    some(runs[rank][0])
+  } else {
+    none
+  })
+
   var overlaps = Overlaps(record.fields.size, kept_runs), outcomes = List<Outcome>()
   for index, group in record.groups {
     rank = Rank(index)
     var conflict: Conflict? = none
-    if is_kept[rank] {
-      overlaps.admit(rank)
-    } else {
-      rivals =
-        find_rivals(edit overlaps, runs[rank], blockers[rank].map(id => layout.positions[id]))
-      conflict = find_evidence(layout, overlaps, rank, runs[rank], rivals)
+    match verdicts[rank] {
+      :kept => overlaps.admit(rank)
+      :ruled_out(blockers) => {
+        rivals = find_rivals(edit overlaps, runs[rank], blockers.map(id => layout.positions[id]))
+        conflict = find_evidence(layout, overlaps, rank, runs[rank], rivals)
+      }
     }
 
     outcomes.push(Outcome { ranges: layout.ranges(group.members), conflict })
@@ -239,12 +232,13 @@ fn outcomes_in(
 
 // Prefers the order that the programmer listed, unless it begins with the wrong field, is larger or
 // splits a kept group.
-fn listed_or(take arranged: Layout, record: Record, is_kept: [Bool]) -> Layout {
-  proved require is_kept.size == record.groups.size
+fn listed_or(take arranged: Layout, record: Record, verdicts: [Verdict]) -> Layout {
+  proved require verdicts.size == record.groups.size
   proved require arranged.holds(record.fields) and arranged.is_aligned_for(record.fields)
   claim result.holds(record.fields) and result.is_aligned_for(record.fields)
-  claim if record.may_begin_with(0)
-      and every rank, group in record.groups { not is_kept[rank] or group.is_whole_as_listed() } {
+  claim if record.may_begin_with(0) and every rank, group in record.groups {
+    verdicts[rank] is not :kept or group.is_whole_as_listed()
+  } {
     is_listed_or_smaller(result, record)
   }
 
@@ -254,7 +248,7 @@ fn listed_or(take arranged: Layout, record: Record, is_kept: [Bool]) -> Layout {
   if listed.size > arranged.size { return arranged }
   for rank, group in record.groups {
     proof one_run_if_whole_as_listed(listed, group)
-    if is_kept[rank] and listed.runs(group.members).size > 1 { return arranged }
+    if verdicts[rank] is :kept and listed.runs(group.members).size > 1 { return arranged }
   }
 
   listed
