@@ -1,17 +1,9 @@
 // Decides which groups stay whole, and lays the record out.
-import ./arrange { arrange }
-import ./conflict { Conflict }
-import ./evidence { find_evidence }
-import ./layout { ByteRange, Layout, little_padding_is_least }
-import ./overlaps { Overlaps }
-import ./ranking { Ranking, Verdict, rank_groups, try_to_keep }
-import ./record { FieldId, First, Group, Rank, Record, packed_size }
-import ./rivals { find_rivals }
-
-part proofs/plan
-
-// Where a group's bytes are. It has a conflict just if it was split.
-pub data Outcome { ranges: List<ByteRange>, conflict: Conflict? }
+import ./layout { Layout }
+import ./outcomes { Outcome, checked_outcomes, is_whole_or_ruled_out }
+import ./placement { Placement, has_no_padding_to_save, is_listed_or_smaller, place }
+import ./ranking { Ranking, rank_groups, try_to_keep }
+import ./record { FieldId, First, Group, Rank, Record }
 
 pub data Plan {
   layout: Layout,
@@ -101,31 +93,18 @@ pub fn plan(record: Record) -> Plan {
     }
   }
 
-  arrangement = arrange(orderings.tree, record.fields, record.first?.field)
-  layout = listed_or(Layout(record.fields, arrangement.order), record, verdicts)
+  Placement { layout, is_smallest } = place(record, orderings.tree, verdicts)
   if record.first is some(first) and layout.bytes[first.field].start != 0 {
     panic("the first field is at offset 0")
   }
 
   // Searches are bounded, so the one without a first field may begin with it too, and do better.
-  is_least_of_all = has_no_padding_to_save(layout, record)
-  if record.first is some(first) and not is_least_of_all {
+  if record.first is some(first) and not has_no_padding_to_save(layout, record) {
     free = plan(record.without_first())
     if free.layout.bytes[first.field].start == 0 and free.layout.size < layout.size { return free }
   }
 
-  is_smallest = is_least_of_all or arrangement.is_best
-  outcomes = outcomes_in(layout, record, verdicts)
-  for rank in 0..outcomes.size {
-    if not is_justified(record, outcomes, rank) { panic("a group is split only by a conflict") }
-  }
-
-  prove every rank, outcome in outcomes {
-    if outcome.conflict is not none { outcome.ranges.size > 1 }
-  } by {
-    conflict_means_split(record, layout, outcomes, rank)
-  }
-
+  outcomes = checked_outcomes(layout, record, verdicts)
   Plan { layout, outcomes, is_smallest }
 }
 
@@ -154,102 +133,9 @@ fn rivals_of(group: Group, record: Record) -> List<Rank> {
   outcomes[record.groups.size].conflict?.rivals else panic("the kept groups rule this one out")
 }
 
-fn has_no_padding_to_save(layout: Layout, record: Record) -> Bool {
-  proved require layout.is_aligned_for(record.fields)
-  claim if result { layout.is_least_of_all(record.fields) } by {
-    little_padding_is_least(layout, record.fields)
-  }
-
-  layout.size - record.field_bytes() < layout.align
-}
-
 // Whether every group that's whole would be in the listed order too.
 spec fn is_whole_as_listed(record: Record, outcomes: [Outcome]) -> Bool {
   every rank, group in record.groups {
     if rank < outcomes.size and outcomes[rank].ranges.size == 1 { group.is_whole_as_listed() }
   }
-}
-
-// Whether the layout is smaller than the listed order's, or else has that order and its size.
-spec fn is_listed_or_smaller(layout: Layout, record: Record) -> Bool {
-  listed_size = packed_size(record.fields, layout.align)
-  layout.size < listed_size
-    or (layout.size == listed_size and every position, id in layout.order { id == position })
-}
-
-// Whether the group is whole, or else can't be whole alongside whole groups of higher rank.
-spec fn is_whole_or_ruled_out(record: Record, outcomes: [Outcome], rank: Int) -> Bool {
-  0 <= rank < outcomes.size and match outcomes[rank].conflict {
-    none => outcomes[rank].ranges.size == 1
-    some(conflict) => conflict.split == rank
-      and conflict.is_real(record)
-      and conflict.is_explained(record)
-      and every rival in conflict.rivals { rival < rank and outcomes[rival].ranges.size == 1 }
-  }
-}
-
-// This runs on every plan, so that a bug in the tree or the searches can't split a group
-// needlessly.
-fn is_justified(record: Record, outcomes: [Outcome], rank: Int) -> Bool {
-  claim if result { is_whole_or_ruled_out(record, outcomes, rank) }
-
-  conflict = outcomes[rank].conflict else return outcomes[rank].ranges.size == 1
-  conflict.split == rank
-    and conflict.is_valid(record)
-    and conflict.rivals.all(rival => rival < rank and outcomes[rival].ranges.size == 1)
-}
-
-fn outcomes_in(layout: Layout, record: Record, verdicts: [Verdict]) -> List<Outcome> {
-  claim result.size == record.groups.size
-  claim every rank, outcome in result { (outcome.conflict is none) == (verdicts[rank] is :kept) }
-  claim every rank, group in record.groups { layout.is_covered(group.members, result[rank].ranges) }
-  claim every rank, group in record.groups { layout.is_fitted(group.members, result[rank].ranges) }
-
-  runs = record.groups.map(group => layout.runs(group.members))
-  kept_runs = List.filled_by(runs.size, rank => if verdicts[rank] is :kept {
-    some(runs[rank][0])
-  } else {
-    none
-  })
-
-  var overlaps = Overlaps(record.fields.size, kept_runs), outcomes = List<Outcome>()
-  for index, group in record.groups {
-    rank = Rank(index)
-    var conflict: Conflict? = none
-    match verdicts[rank] {
-      :kept => overlaps.admit(rank)
-      :ruled_out(blockers) => {
-        rivals = find_rivals(edit overlaps, runs[rank], blockers.map(id => layout.positions[id]))
-        conflict = find_evidence(layout, overlaps, rank, runs[rank], rivals)
-      }
-    }
-
-    outcomes.push(Outcome { ranges: layout.ranges(group.members), conflict })
-  }
-
-  outcomes
-}
-
-// Prefers the order that the programmer listed, unless it begins with the wrong field, is larger or
-// splits a kept group.
-fn listed_or(take arranged: Layout, record: Record, verdicts: [Verdict]) -> Layout {
-  proved require verdicts.size == record.groups.size
-  proved require arranged.holds(record.fields) and arranged.is_aligned_for(record.fields)
-  claim result.holds(record.fields) and result.is_aligned_for(record.fields)
-  claim if record.may_begin_with(0) and every rank, group in record.groups {
-    verdicts[rank] is not :kept or group.is_whole_as_listed()
-  } {
-    is_listed_or_smaller(result, record)
-  }
-
-  if not record.may_begin_with(0) { return arranged }
-  listed = Layout(record.fields, List.filled_by(record.fields.size, id => FieldId(id)))
-  prove listed.order.map(id => record.fields[id]) == record.fields
-  if listed.size > arranged.size { return arranged }
-  for rank, group in record.groups {
-    proof one_run_if_whole_as_listed(listed, group)
-    if verdicts[rank] is :kept and listed.runs(group.members).size > 1 { return arranged }
-  }
-
-  listed
 }
