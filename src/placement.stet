@@ -10,8 +10,18 @@ part proofs/placement
 // A layout, and whether it's certain that no permitted order is smaller.
 pub data Placement { layout: Layout, is_smallest: Bool }
 
+// Whether the layout holds the fields, is called the smallest if it has no padding to save, and
+// doesn't lose to the listed order.
+pub spec fn Placement.is_sound(self, record: Record, verdicts: [Verdict]) -> Bool {
+  padding = @layout.size - record.fields.sum(field => field.size)
+  @layout.holds(record.fields)
+    and @layout.is_aligned_for(record.fields)
+    and (padding >= @layout.align or (@is_smallest and @layout.is_least_of_all(record.fields)))
+    and (not suits_as_listed(record, verdicts) or is_listed_or_smaller(@layout, record))
+}
+
 // Whether the listed order begins with any first field, and keeps every kept group whole.
-pub spec fn suits_as_listed(record: Record, verdicts: [Verdict]) -> Bool {
+spec fn suits_as_listed(record: Record, verdicts: [Verdict]) -> Bool {
   record.may_begin_with(0) and every rank, group in record.groups {
     if rank < verdicts.size and verdicts[rank] is :kept { group.is_whole_as_listed() }
   }
@@ -27,9 +37,7 @@ pub spec fn is_listed_or_smaller(layout: Layout, record: Record) -> Bool {
 // If the record has a first field, the tree has to keep all the others together.
 pub fn place(record: Record, tree: Tree, verdicts: [Verdict]) -> Placement {
   proved require verdicts.size == record.groups.size
-  claim result.layout.holds(record.fields) and result.layout.is_aligned_for(record.fields)
-  claim if has_no_padding_to_save(result.layout, record) { result.is_smallest }
-  claim if suits_as_listed(record, verdicts) { is_listed_or_smaller(result.layout, record) }
+  claim result.is_sound(record, verdicts)
 
   arrangement = arrange(tree, record.fields, record.first?.field)
   layout = listed_or(Layout(record.fields, arrangement.order), record, verdicts)

@@ -2,7 +2,7 @@ import random
 import ./brute_force { all_but, end_of, has_order, is_together, keep_by_rank }
 import ./least_size { can_fit, least_paged_size, least_size }
 import ./parse { parse }
-import ./record { Alignment, Field, FieldSize, Group }
+import ./record { Alignment, Field, FieldId, FieldSize, Group, Rank }
 import ./samples {
   jigsaw_record, ordinary_record, paged_record, random_fields, random_record, relisted,
   roomy_record, with_any_first, with_first,
@@ -246,7 +246,7 @@ test "a small record with a first field agrees with trying every order" (seed: u
   for first in 0..field_count {
     allowed = orders.filter(order => order[0] == first)
     if allowed.is_empty() {
-      expect plan(with_first(record, first)) fails Blocked { .. }
+      expect plan(with_first(record, first)) fails first_field.Blocked { .. }
       continue
     }
 

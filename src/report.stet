@@ -1,7 +1,8 @@
 // Writes a layout for people to read.
 import ./conflict { Conflict }
+import ./first_field { Blocked }
 import ./layout { ByteRange, Layout }
-import ./plan { Blocked, Plan }
+import ./plan { Plan }
 import ./record { Group, Record, gap_label }
 
 pub fn render(record: Record, plan: Plan) -> Text {
