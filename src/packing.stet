@@ -63,8 +63,8 @@ pub data Packing { order: List<u32>, is_best: Bool }
 
 // How a greedy step chooses a part. Neither way is always the better.
 type Strategy =
-  | avoid_padding  // This suits a record that has plenty of parts to fill its gaps.
-  | fill_gaps  // This makes them last, by not running past a place that a stricter part can use.
+  | least_padding    // This suits a record that has plenty of loosely aligned parts.
+  | favor_strictest  // This makes those last, by not running past a place for a stricter part.
 
 // Packs greedily in each way, and improves on each with a search of about `budget` states. A few
 // parts, or many of a few kinds, get the best of all orders.
@@ -119,8 +119,8 @@ fn Packer.pack_greedily(self, start: Int, strategy: Strategy) -> List<Int> {
   var sequence = List<Int>(), offset = start
   loop {
     next = match strategy {
-      :avoid_padding => @best_next(shelves, offset)
-      :fill_gaps => @best_filler(shelves, offset)
+      :least_padding => @next_with_least_padding(shelves, offset)
+      :favor_strictest => @next_favoring_strictest(shelves, offset)
     }
 
     (shelf, at) = next else return sequence
@@ -134,7 +134,7 @@ fn Packer.pack_greedily(self, start: Int, strategy: Strategy) -> List<Int> {
 
 // Returns a shelf and a place on it. It prefers the least padding, then the largest alignment,
 // which saves the easier parts for filling gaps, and then the end that suits the most alignments.
-fn Packer.best_next(self, shelves: [List<Int>], offset: Int) -> (Int, Int)? {
+fn Packer.next_with_least_padding(self, shelves: [List<Int>], offset: Int) -> (Int, Int)? {
   var best: (Int, Int)? = none, best_cost = (Int.max_value(), 0, 0)
   for shelf, piles in shelves {
     for at, pile in piles.first_items(piles_compared) {
@@ -150,12 +150,12 @@ fn Packer.best_next(self, shelves: [List<Int>], offset: Int) -> (Int, Int)? {
   best
 }
 
-// Returns the part that best fills the gap before one of the most strictly aligned parts, or that
-// one itself if nothing would narrow the gap. A filler may be longer than the gap, since whole
+// Returns the part that most narrows the gap before one of the most strictly aligned parts, or that
+// one itself if nothing would. A part may be longer than the gap that it narrows, since whole
 // multiples of the alignment don't count.
-fn Packer.best_filler(self, shelves: [List<Int>], offset: Int) -> (Int, Int)? {
+fn Packer.next_favoring_strictest(self, shelves: [List<Int>], offset: Int) -> (Int, Int)? {
   top = try shelves.find_where(piles => not piles.is_empty())
-  (_, top_at) = try @best_next(shelves[top..=top], offset)
+  (_, top_at) = try @next_with_least_padding(shelves[top..=top], offset)
   waiting = @piles[shelves[top][top_at]].part
 
   var best = (top, top_at), best_cost = (waiting.waste(offset), 0)
