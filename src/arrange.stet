@@ -3,22 +3,12 @@
 // The best way to arrange a subtree depends on where it starts, but only modulo its alignment. So,
 // from the leaves up, each node gets a few arrangements that between them suit every start. Then,
 // from the root down, each node uses the one that suits the offset that it has reached.
-import ./gaps { fill_gaps }
-import ./packing { Packer, Packing, Part }
+// search.stet finds each arrangement.
+import ./packing { Packing, Part, shape_in_row }
 import ./record { Alignment, Field, FieldId }
+import ./search { Budget, Search }
 import ./shape { Shape, empty_shape }
 import ./tree { NodeId, Tree }
-
-// How many arrangements a node gets before it has to skip some starts. The most is enough for any
-// alignment up to a cache line, and only records of thousands of fields get fewer.
-const most_starts = 64
-const fewest_starts = 8
-
-// The searches of all the free nodes share this many states, by their numbers of children.
-const search_budget = 1 << 20
-
-// Filling gaps gets one try for this many states. That's enough for 60 fields before a page.
-const states_per_try = 4
 
 // The fields in order, and whether it's certain that no permitted order ends sooner.
 pub data Arrangement { order: List<FieldId>, is_best: Bool }
@@ -30,8 +20,7 @@ type Arranger {
   // The order of the node's children in each of its part's shapes.
   child_orders: List<List<List<NodeId>>>,
 
-  states_per_field: Int,
-  exact_starts: Int,
+  budget: Budget,
   is_best: Bool = true,
 }
 
@@ -42,8 +31,7 @@ pub fn arrange(tree: Tree, fields: [Field], first: FieldId? = none) -> Arrangeme
       Part([if node < fields.size { Shape.of(fields[node]) } else { empty_shape }])
     }),
     child_orders: List.filled(tree.node_count(), []),
-    states_per_field: search_budget / fields.size,
-    exact_starts: (search_budget / fields.size / 2).clamp(fewest_starts, most_starts),
+    budget: Budget(fields.size),
   }
 
   // Each top's start is known by its turn, so its whole budget goes to that one start.
@@ -86,56 +74,22 @@ fn Arranger.arrange_node(edit self, tree: Tree, node: NodeId, known_start: Int?)
   for child in children { align = max(align, @parts[child].align()) }
 
   (first_start, last_start) = (known_start else 0, known_start else (align - 1))
-  packer = if tree.kind(node) is :free { some(Packer(@parts, children)) } else { none }
-  budget = @states_per_field * children.size / min(last_start - first_start + 1, most_starts)
+  search = Search(@parts, tree.kind(node), children, last_start - first_start + 1, @budget)
 
   var shapes = List<Shape>(), start = first_start
   while start <= last_start {
-    var Packing { order, is_best } = match packer {
-      some(free) => free.pack(start, budget)
-      none => Packing { order: @better_direction(children, start), is_best: true }
-    }
-
-    if known_start is not none and not is_best { @try_filling_gaps(edit order, start, budget) }
-    shape = @shape_of(order, start)
+    Packing { order, is_best } = search.order_from(start)
+    shape = shape_in_row(@parts, order, start)
     shapes.push(shape)
     @child_orders[node].push(order)
 
     // No later start can end sooner, so this arrangement does for as long as its end stays put.
     next_start = shape.latest_start(start) + 1
-    step = if shapes.size < @exact_starts { 1 } else { align / @exact_starts }
-    start = max(next_start, start + step)
+    start = max(next_start, start + @budget.start_step(shapes.size, align))
     if not is_best or (next_start < start and next_start <= last_start) { @is_best = false }
   }
 
   @parts[node] = Part(shapes)
-}
-
-// Only replaces the order to save a whole multiple of the alignment, since sizes go up by those.
-fn Arranger.try_filling_gaps(self, edit order: List<NodeId>, start: Int, budget: Int) {
-  shape = @shape_of(order, start)
-  goal = shape.end(start).round_up(shape.align) - shape.align
-  if start + order.sum(node => @parts[node].length) > goal { return }
-
-  filled = fill_gaps(@parts, order, start, budget / states_per_try)
-  if @shape_of(filled, start).end(start) <= goal { order = filled }
-}
-
-fn Arranger.better_direction(self, chain: [NodeId], start: Int) -> List<NodeId> {
-  reversed = chain.reversed()
-  is_reverse_better = @shape_of(reversed, start).end(start) < @shape_of(chain, start).end(start)
-  if is_reverse_better { reversed } else { chain.list() }
-}
-
-// Returns the shape of these nodes in a row, when each is arranged to suit where it falls.
-fn Arranger.shape_of(self, nodes: [NodeId], start: Int) -> Shape {
-  var shape = empty_shape
-  for node in nodes {
-    part = @parts[node]
-    shape = shape.then(part.shapes[part.best_shape(shape.end(start))])
-  }
-
-  shape
 }
 
 fn Arranger.field_order(self, tree: Tree, top: NodeId, start: Int) -> List<FieldId> {

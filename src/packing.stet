@@ -1,6 +1,6 @@
 // Orders parts that may come in any order, so that the last one ends as soon as possible.
 import ./record { Alignment }
-import ./shape { Shape }
+import ./shape { Shape, empty_shape }
 
 // A greedy step compares at most this many piles of each alignment.
 const piles_compared = 32
@@ -30,6 +30,18 @@ pub fn Part.end(self, start: Int) -> Int { @shapes[@best_shape(start)].end(start
 
 // The padding that it has from this start, beyond the least that it can have.
 pub fn Part.waste(self, start: Int) -> Int { @end(start) - start - @length }
+
+// Returns the shape of `parts[id]` for each id in turn, when each is arranged to suit where it
+// falls.
+pub fn shape_in_row(parts: [Part], ids: [u32], start: Int) -> Shape {
+  var shape = empty_shape
+  for id in ids {
+    part = parts[id]
+    shape = shape.then(part.shapes[part.best_shape(shape.end(start))])
+  }
+
+  shape
+}
 
 // Parts that can stand in for each other, since they differ only by multiples of every alignment.
 type Pile { part: Part, ids: List<u32> }
