@@ -129,10 +129,7 @@ fn Reader.add_field(edit self, line: Str) {
   words = line.words().list()
   [_, name, size_word, align_word, ..] = words else fail Mistake.malformed_field
   c_type = parse_ending(words[4..])
-  if @needs_c_names and name_fault(name) is some(fault) { fail Mistake.bad_c_name(name, fault) }
-  check_name(name)
-  if name == gap_label { fail Mistake.field_named_as_gap }
-  if @field_ids.has(name) { fail Mistake.repeated_field(name) }
+  @check_new_name(:field, name)
   size = parse_size(size_word) else fail Mistake.bad_size(size_word)
   align = parse_alignment(align_word) else fail Mistake.bad_alignment(align_word)
 
@@ -157,9 +154,7 @@ fn Reader.add_group(edit self, line: Str) {
 
   words = line.words().list()
   [_, name, _, ..] = words else fail Mistake.empty_group
-  if @needs_c_names and suffix_fault(name) is some(fault) { fail Mistake.bad_c_name(name, fault) }
-  check_name(name)
-  if @group_names.has(name) { fail Mistake.repeated_group(name) }
+  @check_new_name(:group, name)
 
   var members = List<FieldId>()
   for word in words[2..] {
@@ -173,11 +168,7 @@ fn Reader.add_group(edit self, line: Str) {
     }
   }
 
-  // Most likely the group's name was forgotten, and its first field has been taken for that.
-  if @field_ids.get(name) is some(id) and not members.has(id) {
-    fail Mistake.missing_namesake(name)
-  }
-
+  @check_namesake(name, members)
   _ = @group_names.add(name)
   @record.groups.push(Group { name, members })
 }
@@ -190,12 +181,39 @@ fn Reader.set_first(edit self, line: Str, line_number: Int) {
   @record.first = First { field, line_number }
 }
 
-// Names are printed as they are, so they mustn't be able to control a terminal. Nor may one look
-// like two words, as it would with a no-break space.
-fn check_name(name: Str) {
+type NameKind = field | group
+
+// Applies the rules for a name that a line declares. Their order decides which mistake is reported.
+fn Reader.check_new_name(self, kind: NameKind, name: Str) {
+  if @needs_c_names and c_fault(kind, name) is some(fault) { fail Mistake.bad_c_name(name, fault) }
+
+  // Names are printed as they are, so they mustn't be able to control a terminal. Nor may one look
+  // like two words, as it would with a no-break space.
   for char in name.chars {
     if char.is_unsafe_to_print() { fail Mistake.unprintable_name }
     if char.is_space() { fail Mistake.space_in_name(name, char) }
+  }
+
+  match kind {
+    :field if name == gap_label => fail Mistake.field_named_as_gap
+    :field => if @field_ids.has(name) { fail Mistake.repeated_field(name) }
+    :group => if @group_names.has(name) { fail Mistake.repeated_group(name) }
+  }
+}
+
+fn c_fault(kind: NameKind, name: Str) -> NameFault? {
+  match kind {
+    :field => name_fault(name)
+    :group => suffix_fault(name)
+  }
+}
+
+// The one rule for a name that has to wait for the group's members. If the group lacks the field
+// that it's named after, most likely its own name was forgotten, and its first field taken for
+// that.
+fn Reader.check_namesake(self, name: Str, members: [FieldId]) {
+  if @field_ids.get(name) is some(id) and not members.has(id) {
+    fail Mistake.missing_namesake(name)
   }
 }
 
