@@ -13,7 +13,7 @@ pub type Mistake =
   | not_utf8
   | unknown_keyword(Text)
   | malformed_field
-  | empty_group
+  | malformed_group
   | malformed_first
   | unprintable_name
   | space_in_name(Text, Char)
@@ -30,12 +30,12 @@ pub type Mistake =
   | missing_namesake(Text)
   | too_large
 
-pub type Invalid = no_fields | on_line(number: Int, mistake: Mistake)
+pub type Invalid = no_fields | on_line(line_number: Int, mistake: Mistake)
 
 pub fn Invalid.message(self) -> Text {
   match self {
     :no_fields => "the record has no fields"
-    :on_line(number, mistake) => "line {number}: {mistake.message()}"
+    :on_line(line_number, mistake) => "line {line_number}: {mistake.message()}"
   }
 }
 
@@ -44,7 +44,7 @@ fn Mistake.message(self) -> Text {
     :not_utf8 => "the line isn't UTF-8"
     :unknown_keyword(word) => "expected 'field', 'group' or 'first', but found '{word}'"
     :malformed_field => "expected 'field NAME SIZE ALIGNMENT', which may end with 'as TYPE'"
-    :empty_group => "expected 'group NAME FIELD...', with at least one field"
+    :malformed_group => "expected 'group NAME FIELD...', with at least one field"
     :malformed_first => "expected 'first FIELD', with just one field"
     :unprintable_name => "a name can't contain a control character"
     :space_in_name(name, space) =>
@@ -65,16 +65,24 @@ fn Mistake.message(self) -> Text {
   }
 }
 
+// `worst_end` counts the most padding before each field so far, so no order of them ends later.
+type SizeBound { worst_end: Size = 0, largest_align: Alignment = 1 }
+
+// Fails if some order of the fields could make the record too large.
+fn SizeBound.add_field(edit self, size: FieldSize, align: Alignment) {
+  worst_end = @worst_end + (align - 1) + size
+  @largest_align = max(@largest_align, align)
+  if worst_end.round_up(@largest_align) > max_bytes { fail Mistake.too_large }
+  @worst_end = worst_end
+}
+
 // The declarations that have been read so far.
 type Reader {
   needs_c_names: Bool,
   record: Record = Record { fields: [], groups: [] },
   field_ids: Map<Text, FieldId> = Map(),
   group_names: Set<Text> = Set(),
-
-  // No order of the fields so far ends later than this.
-  worst_end: Size = 0,
-  largest_align: Alignment = 1,
+  size_bound: SizeBound = SizeBound {},
 }
   claim every id, field in @record.fields { @field_ids.get(field.name) == id }
 
@@ -92,16 +100,16 @@ spec fn groups_have_namesakes(record: Record) -> Bool {
 pub fn parse(input: [u8], needs_c_names: Bool = false) -> Record {
   claim if succeeds { groups_have_namesakes(result) }
 
-  var reader = Reader { needs_c_names }, number = 0
+  var reader = Reader { needs_c_names }
   var group_lines = List<(Int, Str)>(), first_lines = List<(Int, Str)>()
-  for bytes in lines(input.strip_prefix("\u{feff}") else input) {
-    number += 1
-    line = bytes.cut('#').0.utf8() else fail Invalid.on_line(number, :not_utf8)
+  for index, bytes in lines(input.strip_prefix("\u{feff}") else input) {
+    line_number = index + 1
+    line = bytes.cut('#').0.utf8() else fail Invalid.on_line(line_number, :not_utf8)
     match line.words().first() else continue {
-      "field" => reader.add_field(line) catch e { fail Invalid.on_line(number, e) }
-      "group" => group_lines.push((number, line))
-      "first" => first_lines.push((number, line))
-      word => fail Invalid.on_line(number, :unknown_keyword(word))
+      "field" => reader.add_field(line) catch e { fail Invalid.on_line(line_number, e) }
+      "group" => group_lines.push((line_number, line))
+      "first" => first_lines.push((line_number, line))
+      word => fail Invalid.on_line(line_number, :unknown_keyword(word))
     }
   }
 
@@ -132,11 +140,7 @@ fn Reader.add_field(edit self, line: Str) {
   @check_new_name(:field, name)
   size = parse_size(size_word) else fail Mistake.bad_size(size_word)
   align = parse_alignment(align_word) else fail Mistake.bad_alignment(align_word)
-
-  worst_end = @worst_end + (align - 1) + size
-  @largest_align = max(@largest_align, align)
-  if worst_end.round_up(@largest_align) > max_bytes { fail Mistake.too_large }
-  @worst_end = worst_end
+  @size_bound.add_field(size, align)
 
   @field_ids[name] = FieldId(@record.fields.size)
   @record.fields.push(Field { name, size, align, c_type })
@@ -153,7 +157,7 @@ fn Reader.add_group(edit self, line: Str) {
   claim if groups_have_namesakes(old @record) { groups_have_namesakes(@record) }
 
   words = line.words().list()
-  [_, name, _, ..] = words else fail Mistake.empty_group
+  [_, name, _, ..] = words else fail Mistake.malformed_group
   @check_new_name(:group, name)
 
   var members = List<FieldId>()
@@ -208,9 +212,8 @@ fn c_fault(kind: NameKind, name: Str) -> NameFault? {
   }
 }
 
-// The one rule for a name that has to wait for the group's members. If the group lacks the field
-// that it's named after, most likely its own name was forgotten, and its first field taken for
-// that.
+// This rule has to wait for the group's members. If it's broken, most likely the group's name was
+// forgotten, and its first field has been taken for that.
 fn Reader.check_namesake(self, name: Str, members: [FieldId]) {
   if @field_ids.get(name) is some(id) and not members.has(id) {
     fail Mistake.missing_namesake(name)

@@ -51,7 +51,7 @@ test "of a line's mistakes, its form's come first, then its name's, and then the
     ("field a 0 3", :repeated_field("a")),
     ("field c 0 3", :bad_size("0")),
     ("field c {max_bytes} 3", :bad_alignment("3")),
-    ("group a\u{1b}", :empty_group),
+    ("group a\u{1b}", :malformed_group),
     ("group a\u{1b} b b c", :unprintable_name),
     ("group g b b c", :repeated_group("g")),
     ("group a b b c", :unknown_field("c")),
