@@ -3,16 +3,11 @@ import ./brute_force { all_but, end_of, keep_by_rank, random_sets }
 import ./least_size { least_end }
 import ./orderings { Orderings }
 import ./record { FieldSize }
-import ./samples { random_fields }
+import ./samples { fields_of, random_fields }
 
 // Returns where the last field ends, given each field's size and alignment.
 fn arranged_end(sizes: [(Int, Int)], sets: [List<u32>]) -> Int {
-  fields = sizes.map(((size, align)) => Field {
-    name: "f",
-    size: FieldSize(size),
-    align: Alignment(align),
-  })
-
+  fields = fields_of(sizes)
   var orderings = Orderings(fields.size)
   for set in sets { expect orderings.keep_together(set) }
   end_of(fields, arrange(orderings.tree, fields).order)
@@ -67,12 +62,7 @@ test "sizes and alignments near the limit don't overflow" {
 }
 
 test "a few fields are arranged exactly, even at the alignment of a page" {
-  fields = [(4096, 4096), (1, 1), (4, 4), (4, 4096)].map(((size, align)) => Field {
-    name: "f",
-    size: FieldSize(size),
-    align: Alignment(align),
-  })
-
+  fields = fields_of([(4096, 4096), (1, 1), (4, 4), (4, 4096)])
   var orderings = Orderings(4)
   expect orderings.keep_together([0, 1, 2])
   Arrangement { order, is_best } = arrange(orderings.tree, fields)

@@ -95,6 +95,16 @@ pub fn has_order(count: Int, sets: [List<u32>]) -> Bool {
   true
 }
 
+// Checks that no order keeps the set together with all its rivals, and that one does if any one
+// rival is dropped.
+pub fn expect_conflict_with_none_to_spare(count: Int, set: List<u32>, rivals: [List<u32>]) {
+  sets = rivals.list() + [set]
+  expect not has_order(count, sets)
+  for dropped in 0..rivals.size {
+    expect has_order(count, sets[..dropped].list() + sets[dropped + 1..])
+  }
+}
+
 fn link(edit links: List<Int>, one: Int, other: Int) {
   (from, to) = (last_link(edit links, one), last_link(edit links, other))
   links[from] = to

@@ -1,7 +1,7 @@
 import random
 import ./brute_force { end_of }
 import ./record { Field, FieldSize }
-import ./samples { random_fields }
+import ./samples { fields_of, random_fields }
 import ./shape { Shape }
 
 fn filled_end(fields: [Field], budget: Int) -> Int {
@@ -18,7 +18,7 @@ test "each part is placed once, whatever the budget" (seed: u64) {
 }
 
 test "whole pages go before a half, so that they leave no gap to fill" {
-  fields = [2048, 4096, 8192].map(size => Field { name: "f", size: FieldSize(size), align: 4096 })
+  fields = fields_of([(2048, 4096), (4096, 4096), (8192, 4096)])
   expect filled_end(fields, 0) == 8192 + 4096 + 2048
 }
 

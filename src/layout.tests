@@ -1,12 +1,6 @@
-import ./record { FieldSize }
+import ./samples { fields_of }
 
-fn sample_fields() -> List<Field> {
-  [(1, 1), (8, 8), (2, 2), (3, 4)].map(((size, align)) => Field {
-    name: "f",
-    size: FieldSize(size),
-    align: Alignment(align),
-  })
-}
+fn sample_fields() -> List<Field> { fields_of([(1, 1), (8, 8), (2, 2), (3, 4)]) }
 
 fn pairs(ranges: [ByteRange]) -> List<(Int, Int)> { ranges.map(range => (range.start, range.end)) }
 

@@ -1,11 +1,13 @@
 import random
-import ./brute_force { all_but, end_of, has_order, is_together, keep_by_rank }
+import ./brute_force {
+  all_but, end_of, expect_conflict_with_none_to_spare, has_order, is_together, keep_by_rank,
+}
 import ./least_size { can_fit, least_paged_size, least_size }
 import ./parse { parse }
 import ./record { Alignment, Field, FieldId, FieldSize, Group, Rank }
 import ./samples {
-  jigsaw_record, ordinary_record, paged_record, random_fields, random_record, relisted,
-  roomy_record, with_any_first, with_first,
+  jigsaw_record, kinds_in, ordinary_record, paged_record, random_fields, random_record, relisted,
+  roomy_record, ungrouped, with_any_first, with_first,
 }
 
 fn whole_groups(record: Record, layout: Layout) -> List<Bool> {
@@ -136,14 +138,13 @@ test "a good order, with any two neighbors swapped, is only changed for a better
 
 test "a record that was packed by hand doesn't grow, though it's too large to search" {
   // Each 64-byte line is cut into a field that has to start it, and two more.
-  var rng = random.new(1), text = ""
-  for line in 0..100 {
+  var rng = random.new(1), kinds = List<(Int, Int)>()
+  for _ in 0..100 {
     (first, second) = (1 + rng.below(30), 1 + rng.below(30))
-    text.add("field a{line} {first} 64\nfield b{line} {second} 1\n")
-    text.add("field c{line} {64 - first - second} 1\n")
+    kinds.extend([(first, 64), (second, 1), (64 - first - second, 1)])
   }
 
-  Plan { layout, is_smallest, .. } = plan(parse(text))
+  Plan { layout, is_smallest, .. } = plan(ungrouped(kinds))
   expect layout.size == 6400 and is_smallest
 }
 
@@ -156,12 +157,8 @@ test "counters with cache lines of their own share them with the other fields" {
     (2, [32, 16, 2, 2, 2, 2, 2]),
     (1, [13, 4, 1, 1]),
   ]
-  var text = ""
-  for (align, sizes) in sizes_by_align {
-    for at, size in sizes { text.add("field f{align}_{at} {size} {align}\n") }
-  }
-
-  Plan { layout, is_smallest, .. } = plan(parse(text))
+  kinds = sizes_by_align.flat_map(((align, sizes)) => sizes.map(size => (size, align)))
+  Plan { layout, is_smallest, .. } = plan(ungrouped(kinds))
   expect layout.size == 384 and is_smallest
 }
 
@@ -196,11 +193,8 @@ test "a conflicting set has only kept groups of higher rank, and needs each one"
     conflict = outcome.conflict else continue
     rivals = conflict.rivals
     expect rivals.all(rival => rival < rank and outcomes[rival].ranges.size == 1)
-    sets = rivals.map(rival => record.groups[rival].members) + [record.groups[rank].members]
-    expect not has_order(field_count, sets)
-    for dropped in 0..rivals.size {
-      expect has_order(field_count, sets[..dropped].list() + sets[dropped + 1..])
-    }
+    sets = rivals.map(rival => record.groups[rival].members)
+    expect_conflict_with_none_to_spare(field_count, record.groups[rank].members, sets)
   }
 }
 
@@ -271,13 +265,8 @@ test "a first field keeps the same groups whole, or is refused for kept ones tha
   first = rng.below(field_count)
   Plan { layout, .. } = plan(with_first(record, first)) catch blocked {
     expect blocked.rivals.all(rival => is_kept[rival])
-    others = all_but(field_count, FieldId(first))
-    sets = blocked.rivals.map(rival => record.groups[rival].members) + [others]
-    expect not has_order(field_count, sets)
-    for dropped in 0..blocked.rivals.size {
-      expect has_order(field_count, sets[..dropped].list() + sets[dropped + 1..])
-    }
-
+    sets = blocked.rivals.map(rival => record.groups[rival].members)
+    expect_conflict_with_none_to_spare(field_count, all_but(field_count, FieldId(first)), sets)
     return
   }
 
@@ -358,28 +347,21 @@ test "fields still fill the gaps after over-aligned ones, when one of those is f
 // By ascending alignment, these have less padding than the record's alignment after any field.
 test "scalars and arrays with no groups cost no bytes, whichever is first" (seed: u64) {
   var rng = random.new(seed)
-  fields = List.filled_by(15 + rng.below(200), _ => {
+  kinds = List.filled_by(15 + rng.below(200), _ => {
     align = 1 << rng.below(13)
-    Field { name: "f", size: FieldSize(align * (1 + rng.below(100))), align: Alignment(align) }
+    (align * (1 + rng.below(100)), align)
   })
 
-  record = with_first(Record { fields, groups: [] }, rng.below(fields.size))
+  record = with_first(ungrouped(kinds), rng.below(kinds.size))
   Plan { layout, is_smallest, .. } = plan(record)
   expect is_smallest and layout.size == record.field_bytes().round_up(layout.align)
 }
 
-// Reads fields that are written as size/alignment, and have no groups.
-fn ungrouped(fields: Str) -> Record {
-  var text = ""
-  for id, field in fields.words().list() { text.add("field f{id} {field.replace("/", " ")}\n") }
-  parse(text)
-}
-
 test "22 fields that begin with the fourth don't grow when it's named first" {
-  record = ungrouped("""
+  record = ungrouped(kinds_in("""
     12/32 4/4 12/4 64/64 16/32 18/64 12/4 2/64 16/64 16/16 15/1
     13/1 15/32 13/64 2/2 7/4 17/1 48/16 10/2 32/32 32/64 8/4
-    """)
+    """))
   layout = plan(each(record, with_first(record, 3))).layout
   expect layout.size == 384 and layout.order[0] == 3
 }
@@ -407,10 +389,10 @@ test "that holds for a fixed run of 60 records" {
 }
 
 test "a link and three other fields fill the page before a page-aligned one" {
-  record = ungrouped("""
+  record = ungrouped(kinds_in("""
     16/8 8/8 48/8 8/8 512/8 1/1 64/1 16/8 4/2 24/8 40/8 48/8 40/8 256/8
     4/1 24/2 256/4 40/8 8/4 128/8 512/8 16/8 2048/4096 4071/1
-    """)
+    """))
   Plan { layout, is_smallest, .. } = plan(with_first(record, 0))
   expect layout.size == 8192 and is_smallest and layout.order[0] == 0
 }

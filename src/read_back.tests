@@ -1,6 +1,6 @@
 // Reads the printed report as a user would, and checks that each line is true of the input.
 import random
-import ./brute_force { has_order }
+import ./brute_force { expect_conflict_with_none_to_spare }
 import ./parse { parse }
 import ./plan { plan }
 import ./record { Field, FieldId, Group, Record }
@@ -126,11 +126,8 @@ fn expect_true_reason(record: Record, split: Int, whole: [Int], lines: [Str]) {
     .map(name => group_named(record, name))
   expect rivals.all(rival => whole.has(rival))
 
-  sets = (rivals + [split]).map(rank => record.groups[rank].members)
-  expect not has_order(record.fields.size, sets)
-  for dropped in 0..rivals.size {
-    expect has_order(record.fields.size, sets[..dropped].list() + sets[dropped + 1..])
-  }
+  sets = rivals.map(rival => record.groups[rival].members)
+  expect_conflict_with_none_to_spare(record.fields.size, record.groups[split].members, sets)
 
   names = names_in(between(lines[1], "  one of ", " must lie between the other two, but"), "and")
   expect names.size == 3

@@ -1,16 +1,36 @@
-// Generated records for the tests.
+// Fields and records for the tests, most of them drawn at random.
 import random
 import ./brute_force { all_but, random_sets }
 import ./c_syntax { CType }
 import ./orderings { Orderings }
 import ./record { Alignment, Field, FieldId, FieldSize, First, Group, Record }
 
+fn new_field(id: Int, size: Int, align: Int) -> Field {
+  Field { name: "f{id}", size: FieldSize(size), align: Alignment(align) }
+}
+
+// Returns the fields f0, f1 and so on, given each one's size and alignment.
+pub fn fields_of(kinds: [(Int, Int)]) -> List<Field> {
+  List.filled_by(kinds.size, id => new_field(id, kinds[id].0, kinds[id].1))
+}
+
+pub fn ungrouped(kinds: [(Int, Int)]) -> Record { Record { fields: fields_of(kinds), groups: [] } }
+
+// Reads a long list of sizes and alignments, written as in "12/4 1/1".
+pub fn kinds_in(text: Str) -> List<(Int, Int)> {
+  text.words().map(word => {
+    [size, align] = word.split('/').filter_map(digits => digits.to_int())
+      else panic("'{word}' isn't SIZE/ALIGNMENT")
+    (size, align)
+  })
+}
+
 // Half the fields are scalars or arrays of them. The rest have any size, as over-aligned fields do.
 pub fn random_fields(edit rng: random.Rng, count: Int, largest_align: Int) -> List<Field> {
   List.filled_by(count, id => {
     align = 1 << rng.below(largest_align.bit_width())
     size = if rng.chance(0.5) { align * (1 + rng.below(3)) } else { 1 + rng.below(20) }
-    Field { name: "f{id}", size: FieldSize(size), align: Alignment(align) }
+    new_field(id, size, align)
   })
 }
 
@@ -29,7 +49,7 @@ pub fn ordinary_record(edit rng: random.Rng, field_count: Int) -> Record {
   over_aligned = [(16, 16), (4, 8), (20, 16)][rng.below(3)]
   fields = List.filled_by(field_count, id => {
     (size, align) = if rng.chance(0.1) { over_aligned } else { kinds[rng.below(kinds.size)] }
-    Field { name: "f{id}", size: FieldSize(size), align: Alignment(align) }
+    new_field(id, size, align)
   })
 
   group_count = rng.below(field_count)
@@ -94,7 +114,7 @@ pub fn jigsaw_record(edit rng: random.Rng, field_count: Int, largest_align: Int)
 
     size = (offset + 1 + rng.below(20)).round_up(step) - offset
     offset += size
-    Field { name: "f{id}", size: FieldSize(size), align: Alignment(align) }
+    new_field(id, size, align)
   })
 
   groups = List.filled_by(rng.below(field_count / 2), rank => {
@@ -122,7 +142,7 @@ pub fn roomy_record(edit rng: random.Rng, line_count: Int, line_size: Int) -> Re
       if offset.round_up(align) + size > line_size * 3 / 4 { break }
 
       id = FieldId(fields.size)
-      fields.push(Field { name: "f{id}", size: FieldSize(size), align: Alignment(align) })
+      fields.push(new_field(id, size, align))
       if offset > 0 and rng.chance(0.1) {
         groups.push(Group { name: "g{id}", members: [id - 1, id] })
       }
@@ -148,9 +168,5 @@ pub fn paged_record(edit rng: random.Rng, page_size: Int) -> Record {
   }
 
   kinds.push((page_size - kinds.sum(((size, _)) => size) % page_size, 1))
-  fields = List.filled_by(kinds.size, id => {
-    Field { name: "f{id}", size: FieldSize(kinds[id].0), align: Alignment(kinds[id].1) }
-  })
-
-  Record { fields, groups: [] }
+  ungrouped(kinds)
 }
