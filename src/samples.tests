@@ -89,6 +89,14 @@ pub fn with_any_first(edit rng: random.Rng, record: Record) -> Record {
   with_first(record, field, line_number: 1 + rng.below(count + record.groups.size + 1))
 }
 
+// Puts first the field that begins a jigsaw or roomy record's hidden order.
+pub fn with_hidden_first(record: Record) -> Record {
+  with_first(
+    record,
+    record.fields.find_where(field => field.name == "f0") else panic("there's an f0"),
+  )
+}
+
 // Returns the same record, with its fields listed in this order.
 pub fn relisted(record: Record, order: [FieldId]) -> Record {
   var new_ids = List.filled(order.size, FieldId(0))
