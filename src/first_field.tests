@@ -1,4 +1,4 @@
-// What only a `first` line does. plan.tests and placement.tests try most other rules with one too.
+// What only a `first` line does. plan.tests and placement.tests try other rules with one too.
 import random
 import ./brute_force { all_but, expect_conflict_with_none_to_spare }
 import ./least_size { least_paged_size }

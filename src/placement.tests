@@ -10,6 +10,28 @@ import ./samples {
 }
 import ./wholeness { whole_sets }
 
+// These two are slow, and each test gets its own time for inputs. So each is called by one test
+// without a first field and one with, and not twice by the same test.
+fn expect_least_for_8_to_14_fields(seed: u64, has_first: Bool) {
+  var rng = random.new(seed)
+  var record = random_record(edit rng, min(8 + rng.below(10), 14), rng.below(9))
+  if has_first { record = with_any_first(edit rng, record) }
+  Plan { layout, is_smallest, .. } = plan(record)
+  expect is_smallest
+  expect layout.size == least_size(record.fields, whole_sets(record, layout), record.first?.field)
+}
+
+fn expect_no_false_least_for_ordinary_record(seed: u64, has_first: Bool) {
+  var rng = random.new(seed)
+  var record = ordinary_record(edit rng, 15 + rng.below(66))
+  if has_first { record = with_any_first(edit rng, record) }
+  Plan { layout, is_smallest, .. } = plan(record)
+  if is_smallest {
+    sets = whole_sets(record, layout)
+    expect not can_fit(record.fields, sets, layout.size - 1, record.first?.field)
+  }
+}
+
 fn expect_least_only_without_padding(record: Record) {
   Plan { layout, outcomes, is_smallest } = plan(record)
   expect outcomes.all(outcome => outcome.ranges.size == 1)
@@ -68,22 +90,13 @@ test "a record that was packed by hand doesn't grow, though it's too large to se
 test "8 to 14 fields with alignments up to 64 get the least size, and it's called that" (
   seed: u64,
 ) {
-  var rng = random.new(seed)
-  record = random_record(edit rng, min(8 + rng.below(10), 14), rng.below(9))
-  Plan { layout, is_smallest, .. } = plan(record)
-  expect is_smallest
-  expect layout.size == least_size(record.fields, whole_sets(record, layout))
+  expect_least_for_8_to_14_fields(seed, has_first: false)
 }
 
 test "8 to 14 fields get the least size that begins with the first, and it's called that" (
   seed: u64,
 ) {
-  var rng = random.new(seed)
-  drawn = random_record(edit rng, min(8 + rng.below(10), 14), rng.below(9))
-  record = with_any_first(edit rng, drawn)
-  Plan { layout, is_smallest, .. } = plan(record)
-  expect is_smallest
-  expect layout.size == least_size(record.fields, whole_sets(record, layout), record.first?.field)
+  expect_least_for_8_to_14_fields(seed, has_first: true)
 }
 
 test "with alignments above 64, a size that's called the least is" (seed: u64) {
@@ -100,28 +113,16 @@ test "with alignments above 64, a size that's called the least is" (seed: u64) {
 test "an ordinary record of 15 to 80 fields can't be smaller than a size that's called the least" (
   seed: u64,
 ) {
-  var rng = random.new(seed)
-  record = ordinary_record(edit rng, 15 + rng.below(66))
-  Plan { layout, is_smallest, .. } = plan(record)
-  if is_smallest {
-    expect not can_fit(record.fields, whole_sets(record, layout), layout.size - 1)
-  }
+  expect_no_false_least_for_ordinary_record(seed, has_first: false)
 }
 
 test "an ordinary record can't begin with its first field in less than what's called the least" (
   seed: u64,
 ) {
-  var rng = random.new(seed)
-  drawn = ordinary_record(edit rng, 15 + rng.below(66))
-  record = with_any_first(edit rng, drawn)
-  Plan { layout, is_smallest, .. } = plan(record)
-  if is_smallest {
-    sets = whole_sets(record, layout)
-    expect not can_fit(record.fields, sets, layout.size - 1, record.first?.field)
-  }
+  expect_no_false_least_for_ordinary_record(seed, has_first: true)
 }
 
-// Without this, the test against can_fit could pass by seldom checking anything that isn't proved.
+// Without this, the two tests above could pass by seldom checking anything that isn't proved.
 test "most ordinary records are called the least, and many of those have a lot of padding" {
   var rng = random.new(1), least_count = 0, padded_count = 0
   for _ in 0..100 {
@@ -174,15 +175,10 @@ test "fields that easily fit in the gaps after over-aligned ones don't enlarge t
   var rng = random.new(seed)
   line_count = 2 + rng.below(40)
   line_size = 64 << rng.below(7)
-  expect plan(roomy_record(edit rng, line_count, line_size)).layout.size == line_count * line_size
-}
-
-test "fields still fill the gaps after over-aligned ones, when one of those is first" (seed: u64) {
-  var rng = random.new(seed)
-  line_count = 2 + rng.below(40)
-  line_size = 64 << rng.below(7)
-  record = with_hidden_first(roomy_record(edit rng, line_count, line_size))
-  expect plan(record).layout.size == line_count * line_size
+  drawn = roomy_record(edit rng, line_count, line_size)
+  for record in [drawn, with_hidden_first(drawn)] {
+    expect plan(record).layout.size == line_count * line_size
+  }
 }
 
 test "fields that easily fit in thousands of gaps don't enlarge the record" {
