@@ -16,7 +16,7 @@ test declared {
   "int \t [A_1][2]"   => "int x[A_1][2]"
 }
 
-test "anything else isn't a type" {
+test "text that isn't words and then bounds isn't a type" {
   bad_words = ["", "*p", "8bit", "[4]", "void (*)(void)", "int;", "int /* a */", "größe", "a]"]
   bad_bounds = ["[]", "[", "[4", "[4]]", "[[4]]", "[4][]", "[2*3]", "[-1]", "[é]", "[4]x[2]"]
   bad_spaces = ["[ 4]", "[4 ]", "[2 3]", "[4] [2]", "[4] const", "[4]*"]

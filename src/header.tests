@@ -118,21 +118,21 @@ test "a header has the report's layout, and its operations touch the right bytes
   expect_true_header(edit rng, with_types(edit rng, record))
 }
 
-test "that holds when the offsets are huge" (seed: u64) {
+test "a header matches the report when the offsets are huge" (seed: u64) {
   var rng = random.new(seed)
   drawn = random_record(edit rng, 12, rng.below(10))
   record = Record { ..drawn, fields: random_fields(edit rng, 12, 1 << 50) }
   expect_true_header(edit rng, record)
 }
 
-test "that holds when a field has to come first" (seed: u64) {
+test "a header matches the report when a field has to come first" (seed: u64) {
   var rng = random.new(seed)
   field_count = 1 + rng.below(20)
   drawn = random_record(edit rng, field_count, rng.below(20))
   expect_true_header(edit rng, with_any_first(edit rng, drawn))
 }
 
-test "that holds when fields have the names that the gaps would get" (seed: u64) {
+test "a header matches the report when fields have the names that the gaps would get" (seed: u64) {
   var rng = random.new(seed)
   var record = random_record(edit rng, 12, rng.below(10))
   gaps = plan(record).layout.slots().filter(slot => slot.field is none)

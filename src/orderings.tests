@@ -37,7 +37,7 @@ test "the tree permits exactly the orderings that keep the accepted sets togethe
   expect_exact_orderings(count, random_sets(edit rng, count, 10))
 }
 
-test "every three sets of four items" {
+test "the tree permits exactly the right orderings for every three sets of four items" {
   sets = List.filled_by(16, mask => [u32(0), 1, 2, 3].filter(item => (mask >> item) & 1 == 1))
   for first in sets {
     for second in sets {

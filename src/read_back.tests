@@ -184,14 +184,14 @@ test "every line of a report is true of the input" (seed: u64) {
   expect_true_report(edit rng, record)
 }
 
-test "every line is true when the offsets are huge" (seed: u64) {
+test "every line of a report is true when the offsets are huge" (seed: u64) {
   var rng = random.new(seed)
   drawn = random_record(edit rng, 12, rng.below(10))
   record = Record { ..drawn, fields: random_fields(edit rng, 12, 1 << 50) }
   expect_true_report(edit rng, record)
 }
 
-test "every line is true when a field has to come first, and it does" (seed: u64) {
+test "every line of a report is true when a field has to come first, and it does" (seed: u64) {
   var rng = random.new(seed)
   field_count = 1 + rng.below(20)
   drawn = random_record(edit rng, field_count, rng.below(20))
