@@ -46,20 +46,33 @@ pub fn place_with_first(
     if unforced.layout.bytes[first.field].start == 0 { result.layout.size <= unforced.layout.size }
   }
 
-  others = all_others(record, first.field)
-  verdict = try_to_keep(edit orderings, others)
-  if verdict is not :kept {
-    fail Blocked { first, rivals: rivals_of(others, record, orderings.tree, verdicts + [verdict]) }
-  }
-
-  forced = place(record, orderings.tree, verdicts)
-  if forced.layout.bytes[first.field].start != 0 { panic("the first field is at offset 0") }
+  forced = force_first(record, first, orderings, verdicts)
   if has_no_padding_to_save(forced.layout, record) { return forced }
 
   // Searches are bounded, so the one without the line may begin with that field too, and do better.
   unforced = place_without_first(record)
   begins_alike = unforced.layout.bytes[first.field].start == 0
   if begins_alike and unforced.layout.size < forced.layout.size { unforced } else { forced }
+}
+
+// Takes the orderings, so that their memory is free again before any second search.
+fn force_first(
+  record: Record,
+  first: First,
+  take orderings: Orderings,
+  verdicts: [Verdict],
+) -> Placement {
+  proved require verdicts.size == record.groups.size
+
+  others = all_others(record, first.field)
+  verdict = try_to_keep(edit orderings, others)
+  if verdict is not :kept {
+    fail Blocked { first, rivals: rivals_of(others, record, orderings.tree, verdicts + [verdict]) }
+  }
+
+  placement = place(record, orderings.tree, verdicts)
+  if placement.layout.bytes[first.field].start != 0 { panic("the first field is at offset 0") }
+  placement
 }
 
 // Ranks the groups again, so that records that don't come this far needn't keep a second tree.
