@@ -40,6 +40,7 @@ pub fn checked_outcomes(layout: Layout, record: Record, verdicts: [Verdict]) -> 
     if not is_justified(record, outcomes, rank) { panic("a group is split only by a conflict") }
   }
 
+  // If a group with a conflict had one range, this layout would show that the conflict isn't real.
   prove every rank, outcome in outcomes {
     if outcome.conflict is not none { outcome.ranges.size > 1 }
   } by {

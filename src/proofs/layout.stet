@@ -11,7 +11,6 @@ pub proof fn little_padding_is_least(layout: Layout, fields: [Field]) {
     if other.holds(fields) and other.is_aligned_for(fields) { layout.size <= other.size }
   } by {
     has_room_for_fields(other, fields)
-    prove other.align == layout.align
   }
 }
 
